@@ -1,5 +1,7 @@
 // Helpers that the tests share.
+import time { Date }
 import ./runs { Day }
+import ./season { MonthDay, Season }
 
 // Reads a season that's drawn with a letter for each day: W for wet, . for dry and ? for missing.
 pub fn sketch(letters: Str) -> List<Day> {
@@ -9,4 +11,13 @@ pub fn sketch(letters: Str) -> List<Day> {
     '?' => Day.missing
     else => panic("a sketch has only W, . and ?")
   })
+}
+
+pub fn date(text: Str) -> Date { Date.parse(text) else panic("a test's date is valid") }
+
+pub fn between(start: Str, end: Str) -> Season {
+  Season {
+    start: MonthDay.read(start) else panic("a test's season has a valid start"),
+    end: MonthDay.read(end) else panic("a test's season has a valid end"),
+  }
 }
