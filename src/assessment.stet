@@ -1,0 +1,50 @@
+// Applies the consultant's criteria to one site, a year at a time.
+import time { Date }
+import ./runs { Day }
+import ./season { Season, Year, is_in_season }
+import ./site { Site }
+import ./verdict { Required, Verdict, could_have_wet_run, has_wet_run }
+
+// `dates` and `days` both have an entry for each day of the season.
+pub type Assessment {
+  pub readonly dates: List<Date>,
+  pub readonly days: List<Day>,
+  pub readonly required: Required,
+  pub readonly verdict: Verdict,
+}
+  claim @days.size == @dates.size
+  claim (@verdict is :met) == has_wet_run(@days, @required)
+  claim (@verdict is :failed) == not could_have_wet_run(@days, @required)
+
+pub fn assess(site: Site, season: Season, year: Year, required: Required) -> Assessment {
+  claim result.dates == season.dates(year) and result.required == required
+  claim every at, date in result.dates { result.days[at] == site.on(date) }
+
+  dates = season.dates(year)
+  days = dates.map(date => site.on(date))
+  Assessment { dates, days, required, verdict: verdict.judge(days, required) }
+}
+
+// Whatever was recorded outside a year's season, its assessment is the same.
+pub proof fn days_out_of_season_are_ignored(
+  a: Site,
+  b: Site,
+  season: Season,
+  year: Year,
+  required: Required,
+) {
+  require every date: Date {
+    if is_in_season(season, year, date) { a.on(date) == b.on(date) }
+  }
+
+  claim assess(a, season, year, required).days == assess(b, season, year, required).days
+  claim assess(a, season, year, required).verdict == assess(b, season, year, required).verdict
+}
+
+// Lists the years from the site's first row to its last, including any that have no rows.
+pub fn logged_years(site: Site, season: Season) -> List<Year> {
+  years = site.logged_dates().map(date => season.year_of(date))
+  first = years.min() else return []
+  last = years.max() else return []
+  List.filled_by(last - first + 1, offset => Year(first + offset))
+}

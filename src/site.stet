@@ -1,0 +1,52 @@
+// Boils one site's readings down to what's known about each day.
+import time { Date }
+import ./runs { Day }
+
+// The calendar's first and last years are left out, since a season around them might not fit in it.
+pub type LogDate = Date where 1 <= it.year <= 9998
+
+// A depth is measured down from the ground's surface, so standing water has a negative one.
+pub type Reading = depth(F64) | dry_well | missing
+
+pub fn Reading.classify(self, max_depth: F64) -> Day {
+  claim (result is :wet) == (self is :depth(depth) and depth <= max_depth)
+  claim (result is :missing) == (self is :missing)
+
+  match self {
+    :depth(depth) => if depth <= max_depth { :wet } else { :dry }
+    :dry_well => :dry
+    :missing => :missing
+  }
+}
+
+// One dry reading breaks a run, however many wet ones the day has. A missing one adds nothing.
+table combine(known: Day, added: Day) -> Day {
+  :dry     | _        => :dry
+  _        | :dry     => :dry
+  :wet     | _        => :wet
+  _        | :wet     => :wet
+  :missing | :missing => :missing
+}
+
+pub type Site { days: Map<Date, Day> = Map() }
+
+pub fn Site.new() -> Site { Site {} }
+
+pub fn Site.on(self, date: Date) -> Day { @days.get(date) else :missing }
+
+pub fn Site.add(edit self, date: LogDate, added: Day) {
+  claim (@on(date) is :dry) == ((old self).on(date) is :dry or added is :dry)
+  claim (@on(date) is :missing) == ((old self).on(date) is :missing and added is :missing)
+  claim every other: Date { other == date or @on(other) == (old self).on(other) }
+
+  @days[date] = combine(@on(date), added)
+}
+
+// Lists every date that has a row, even if its reading is missing.
+pub fn Site.logged_dates(self) -> List<Date> { @days.keys() }
+
+// Neither the order of a day's readings nor a repeated one changes what the day counts as.
+pub proof fn order_and_repeats_are_ignored(known: Day, a: Day, b: Day) {
+  claim combine(combine(known, a), b) == combine(combine(known, b), a)
+  claim combine(combine(known, a), a) == combine(known, a)
+}
