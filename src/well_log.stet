@@ -1,0 +1,115 @@
+// Reads a well log: a CSV file whose header names the columns site, date and depth.
+import csv
+import time { Date }
+import unicode
+import ./site { LogDate, Reading }
+
+pub data Row { site: Text, date: LogDate, reading: Reading }
+
+pub data BadLog { line: Int, problem: Problem }
+
+pub type Problem =
+  | not_csv(csv.ErrorKind)
+  | no_header
+  | missing_column(Text)
+  | repeated_column(Text)
+  | wrong_cell_count(found: Size, expected: Size)
+  | bad_site
+  | bad_date(Text)
+  | bad_depth(Text)
+
+pub fn Problem.message(self) -> Text {
+  match self {
+    :not_csv(kind) => "{kind.message()}"
+    :no_header => "the log is empty, and needs a header such as site,date,depth"
+    :missing_column(name) => "the header has no column called {name}"
+    :repeated_column(name) => "the header has two columns called {name}"
+    :wrong_cell_count(found, expected) =>
+      "the row has {found.with_noun("cell", "cells")}, but the header has {expected}"
+    :bad_site => "the site's name is blank or has a control character"
+    :bad_date(cell) => "\"{cell}\" isn't a date such as 2024-05-01 or 2024-05-01 06:30"
+    :bad_depth(cell) => "\"{cell}\" isn't a depth: write a number, dry, or nothing if it's missing"
+  }
+}
+
+data Columns { site: Size, date: Size, depth: Size, count: Size }
+
+// Takes a log a line at a time, so that its size doesn't matter.
+pub unique type Parser { rows: csv.LineReader, columns: Columns? = none }
+
+pub fn Parser.new() -> Parser { Parser { rows: csv.line_reader(',') } }
+
+// Returns the row that this line completes, if there is one.
+pub fn Parser.add_line(edit self, line: [u8]) -> Row? {
+  match @rows.add_line(line) {
+    :need_input => none
+    :invalid(kind) => fail BadLog { line: @rows.error_line(), problem: :not_csv(kind) }
+    :row => @read_cells() catch problem { fail BadLog { line: @rows.line, problem } }
+  }
+}
+
+// Fails if the log stops before its header or in the middle of a row.
+pub fn Parser.finish(edit self) {
+  if @rows.end() is :invalid(kind) {
+    fail BadLog { line: @rows.error_line(), problem: :not_csv(kind) }
+  }
+
+  if @columns is none { fail BadLog { line: 1, problem: :no_header } }
+}
+
+fn Parser.read_cells(edit self) -> Row? {
+  // A spreadsheet saves an empty row as commas.
+  if @rows.row.all(cell => cell.is_blank()) { return none }
+  if @columns is some(columns) { return read_row(@rows.row, columns) }
+  @columns = read_header(@rows.row)
+  none
+}
+
+fn read_header(cells: [Text]) -> Columns {
+  names = cells.map(cell => unicode.name_key(cell))
+  Columns {
+    site: find_column(names, "site"),
+    date: find_column(names, "date"),
+    depth: find_column(names, "depth"),
+    count: names.size,
+  }
+}
+
+fn find_column(names: [Text], wanted: Str) -> Size {
+  if names.count(name => name == wanted) > 1 { fail Problem.repeated_column(wanted) }
+  names.find_where(name => name == wanted) else fail Problem.missing_column(wanted)
+}
+
+fn read_row(cells: [Text], columns: Columns) -> Row {
+  if cells.size != columns.count { fail Problem.wrong_cell_count(cells.size, columns.count) }
+
+  name = unicode.trim(cells[columns.site])
+  if name.is_empty() or name.chars.any(char => char.is_unsafe_to_print()) { fail Problem.bad_site }
+
+  date = unicode.trim(cells[columns.date])
+  Row {
+    site: name,
+    date: read_date(date) else fail Problem.bad_date(date),
+    reading: read_depth(unicode.trim(cells[columns.depth])),
+  }
+}
+
+// A reading belongs to the date that's written, so a time and its offset are checked and dropped.
+fn read_date(cell: Str) -> LogDate? {
+  (day, rest) = if cell.has('T') { cell.cut('T') } else { cell.cut(' ') }
+  if rest is some(clock)
+      and time.TimeOfDay.parse(clock) is none
+      and time.parse("{day}T{clock}") is none {
+    return none
+  }
+
+  LogDate.of(try Date.parse(day))
+}
+
+fn read_depth(cell: Str) -> Reading {
+  match cell.lower_ascii() {
+    "" | "na" | "nan" => :missing
+    "dry" => :dry_well
+    else => :depth(cell.to_float() else fail Problem.bad_depth(cell))
+  }
+}

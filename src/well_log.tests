@@ -1,0 +1,66 @@
+import ./sketch { date }
+
+fn rows_of(text: Str) -> List<Row> {
+  var parser = Parser(), rows = List<Row>()
+  for line in text.lines() {
+    if parser.add_line(line) is some(row) { rows.push(row) }
+  }
+
+  parser.finish()
+  rows
+}
+
+fn row_of(line: Str) -> Row { rows_of("site,date,depth\n{line}")[0] }
+
+fn complaint(text: Str) -> Text {
+  _ = rows_of(text) catch bad { return "{bad.line}: {bad.problem.message()}" }
+  "accepted"
+}
+
+test "columns are found by name, in a log as a spreadsheet saves it" {
+  text =
+    "\u{feff}Depth, Notes ,DATE, Site\r\n12.5,\"wet,\nmuddy\",2024-05-01, Río Seco \r\n,,,\r\n\r\n"
+  expect rows_of(text)
+    == [Row { site: "Río Seco", date: date("2024-05-01"), reading: :depth(12.5) }]
+}
+
+test "a depth is a number, a dry well or missing" {
+  expect row_of("A,2024-05-01,{each("-2.5", " -2.50 ", "-25e-1")}").reading == :depth(-2.5)
+  expect row_of("A,2024-05-01,{each("dry", "DRY")}").reading == :dry_well
+  expect row_of("A,2024-05-01,{each("", " ", "NA", "NaN")}").reading == :missing
+}
+
+test "any other depth is refused" {
+  cell = each("wet", "12cm", "inf", "1e999", ">50", "-")
+  expect row_of("A,2024-05-01,{cell}") fails BadLog { line: 2, problem: :bad_depth(_) }
+}
+
+test "a reading belongs to the date that's written, whatever its time" {
+  clock = each(" 00:00", "T23:59", " 23:59:59", "T23:30:00-08:00", " 00:30:00+10:00", "T12:00:00Z")
+  expect row_of("A,2024-05-01{clock},1").date == date("2024-05-01")
+}
+
+test "a date that's unclear or doesn't exist is refused" {
+  cell = each(
+    "",
+    "5/1/2024",
+    "2023-02-29",
+    "2024-05-01 24:00",
+    "2024-05-01T",
+    "0000-01-01",
+    "9999-12-31",
+  )
+  expect row_of("A,{cell},1") fails BadLog { line: 2, problem: :bad_date(_) }
+}
+
+test "each other mistake is reported with its line" {
+  header = "site,date,depth\n"
+  expect complaint("") == "1: the log is empty, and needs a header such as site,date,depth"
+  expect complaint("site,date,level") == "1: the header has no column called depth"
+  expect complaint("site,date,depth,Depth") == "1: the header has two columns called depth"
+  expect complaint("{header}\nA,2024-05-01,30,5") == "3: the row has 4 cells, but the header has 3"
+  expect complaint("{header}A,2024-05-01") == "2: the row has 2 cells, but the header has 3"
+  expect complaint("{header}\"A,2024-05-01,1\nA,2024-05-02,1") == "2: a quote isn't closed"
+  expect complaint("{header}{each(" ", "A\u{1b}", "\"A\nB\"")},2024-05-01,1")
+    == "2: the site's name is blank or has a control character"
+}
