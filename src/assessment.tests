@@ -1,13 +1,4 @@
-import ./sketch { between, date, sketch }
-
-fn site_from(first: Str, letters: Str) -> Site {
-  var drawn = Site()
-  for offset, day in sketch(letters) {
-    drawn.add(date(first).plus_days(offset) else panic("a test's date is valid"), day)
-  }
-
-  drawn
-}
+import ./sketch { between, date, site_from, sketch }
 
 test "wet days on either side of the season don't lengthen a run" {
   marsh = site_from("2024-04-28", "WWWWW.WWWWW")

@@ -2,6 +2,7 @@
 import time { Date }
 import ./runs { Day }
 import ./season { MonthDay, Season }
+import ./site { Site }
 
 // Reads a season that's drawn with a letter for each day: W for wet, . for dry and ? for missing.
 pub fn sketch(letters: Str) -> List<Day> {
@@ -20,4 +21,14 @@ pub fn between(start: Str, end: Str) -> Season {
     start: MonthDay.read(start) else panic("a test's season has a valid start"),
     end: MonthDay.read(end) else panic("a test's season has a valid end"),
   }
+}
+
+// Returns a site whose record is this sketch, from the date `first` on.
+pub fn site_from(first: Str, letters: Str) -> Site {
+  var drawn = Site()
+  for offset, day in sketch(letters) {
+    drawn.add(date(first).plus_days(offset) else panic("a test's date is valid"), day)
+  }
+
+  drawn
 }
