@@ -1,0 +1,119 @@
+// These tests run the real main on a simulated machine.
+import server/scenarios { CommandResult, run_command, start_command }
+
+const example: [u8] = embed "../example/wells.csv"
+const example_report: [u8] = embed "../example/report.txt"
+const header = "site,date,depth\n"
+const three_days = "--start 05-01 --end 05-03 --depth 30 --days 3"
+
+fn with_tool(scene: fn()) { scenarios.run(main, autostart: false, files: [], scene) }
+
+// Returns just the lines of the report that give a verdict.
+fn verdicts(arguments: Str, input: Str) -> List<Text> {
+  ran = run_command(arguments, input: input)
+  expect ran.exit_code == 0 and ran.stderr == ""
+  ran.stdout.split_text("\n\n").list()[1..].map(section => "{section.cut('\n').0}")
+}
+
+fn refusal(exit_code: u8, message: Str) -> CommandResult {
+  CommandResult { exit_code, stderr: "hydroperiod: {message}\n" }
+}
+
+test "the example log gives the example report" with scenarios {
+  with_tool(() => {
+    scenarios.write_file("wells.csv", example)
+    expect run_command("--start 05-01 --end 05-14 --depth 30 --days 7 wells.csv")
+      == CommandResult { stdout: example_report.utf8_lossy() }
+  })
+}
+
+test "a run can span logs, and sites are listed by name and then year" with scenarios {
+  with_tool(() => {
+    scenarios.write_file("first", "{header}B,2024-05-03,1\nB,2022-05-02,31\nB,2024-05-01,1\n")
+    expect verdicts("{three_days} first -", "depth,date,site\n1,2024-05-02,B\n,2024-01-01,A")
+      == ["A, 2024: undetermined", "B, 2022: failed", "B, 2023: undetermined", "B, 2024: met"]
+  })
+}
+
+test "a log that can't be used stops the run before anything is reported" with scenarios {
+  with_tool(() => {
+    scenarios.write_file("good", "{header}A,2024-05-01,1\n")
+    scenarios.write_file("bad", "{header}A,2024-05-01,1\nA,2024-05-02,wet\n")
+    expect run_command("{three_days} good bad") == refusal(
+      1,
+      `bad, line 3: "wet" isn't a depth: write a number, dry, or nothing if it's missing`,
+    )
+    expect run_command("{three_days} good absent") == refusal(2, `"absent": no such file or folder`)
+    expect run_command("{three_days} -", input: header)
+      == refusal(1, "the logs have no rows, so there's no site to report on")
+  })
+}
+
+test "criteria that make no sense are refused" with scenarios {
+  with_tool(() => {
+    expect run_command("--start 05-01 --end 05-03 --depth -30 --days 3 -") == refusal(
+      2,
+      "--depth: can't be negative, since depth is measured down from the ground (see --help)",
+    )
+    expect run_command("--start 05-01 --end 05-03 --depth 30 --days 0 -")
+      == refusal(2, "--days must be at least 1 (see --help)")
+    expect run_command("--start 04-31 --end 05-03 --depth 30 --days 3 -")
+      == refusal(2, "--start must be a month and a day, such as 04-15 (see --help)")
+  })
+}
+
+test "a reader that goes away ends the tool with 141" with scenarios {
+  with_tool(() => {
+    scenarios.write_file("wells.csv", example)
+    process = start_command("{three_days} wells.csv")
+    process.close_output()
+    expect process.wait_for_exit(1m) == 141
+  })
+}
+
+// The model's season is the four days from 12-30 to 01-02, with a day to spare on each side.
+const model_dates = [
+  "2023-12-29", "2023-12-30", "2023-12-31", "2024-01-01", "2024-01-02", "2024-01-03",
+]
+
+type Offset = Int where 0 <= it <= 5
+type FewDays = Int where 1 <= it <= 5
+type Well = east | west
+
+table Cell | text: Str | letter: Str {
+  ponded   | "-4"      | "W"
+  at_limit | "30.0"    | "W"
+  too_deep | "30.01"   | "."
+  dry_well | "dry"     | "."
+  blank    | ""        | ""
+}
+
+fn model_verdict(rows: [(Well, Offset, Cell)], well: Well, required: Int) -> Str {
+  var letters = ""
+  for offset in 1..=4 {
+    seen = rows.filter(row => row.0 == well and row.1 == offset).map(row => row.2.letter).join("")
+    letters += if seen == "" { "?" } else if seen.contains(".") { "." } else { "W" }
+  }
+
+  run = "W".repeat(required)
+  if letters.contains(run) { return "met" }
+  if letters.replace("?", "W").contains(run) { "undetermined" } else { "failed" }
+}
+
+test "verdicts match a simple model, whichever way round the rows come" (
+  rows: List<(Well, Offset, Cell)>,
+  required: FewDays,
+) with scenarios {
+  lines = ["east,2023-12-30,", "west,2023-12-30,"].map(line => "{line}")
+    + rows.map(((well, offset, cell)) => "{well.name},{model_dates[offset]},{cell.text}")
+  expected = Well.all.map(well => "{well.name}, 2023-2024: {model_verdict(rows, well, required)}")
+  with_tool(() => {
+    for ordered in [lines, lines.reversed()] {
+      found = verdicts(
+        "--start 12-30 --end 01-02 --depth 30 --days {required} -",
+        header + ordered.join("\n"),
+      )
+      expect found.filter(line => line.contains("2023-2024")) == expected
+    }
+  })
+}
