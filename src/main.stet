@@ -4,7 +4,7 @@ import io
 import system
 import ./assessment
 import ./report
-import ./season { MonthDay, Season }
+import ./season { MonthDay, Season, Year }
 import ./site { Site }
 import ./verdict { Required }
 import ./well_log { BadLog }
@@ -12,11 +12,12 @@ import ./well_log { BadLog }
 // Reports whether each wetland site stayed saturated for long enough in each year. A log is a CSV
 // file with the columns site, date and depth, where depth is measured down from the ground.
 data Options {
-  logs: Logs,       // the well logs, or - for standard input
-  start: MonthDay,  // the first day of the growing season
-  end: MonthDay,    // its last day, which may be in the next year
-  depth: Depth,     // the deepest water that counts as saturated, in the logs' unit
-  days: Required,   // how many saturated days in a row are required
+  logs: Logs,         // the well logs, or - for standard input
+  start: MonthDay,    // the first day of the growing season
+  end: MonthDay,      // its last day, which may be in the next year
+  depth: Depth,       // the deepest water that counts as saturated, in the logs' unit
+  days: Required,     // how many saturated days in a row are required
+  years: List<Year>,  // report only this year, even for a site with no readings in it
 }
 
 Options is cli.Cli {
@@ -24,7 +25,8 @@ Options is cli.Cli {
   start as "--start MM-DD",
   end as "--end MM-DD",
   depth as "--depth DEPTH",
-  days as "--days N"
+  days as "--days N",
+  years as "--year YEAR"
 }
 
 type Logs = List<cli.FileOrDash> where it.size > 0
@@ -66,13 +68,18 @@ fn read_logs(options: Options) -> Map<Text, Site> {
   sites
 }
 
+fn years_to_report(record: Site, growing: Season, chosen: [Year]) -> List<Year> {
+  if chosen.is_empty() { return assessment.logged_years(record, growing) }
+  Set.of(chosen).keys().sorted()
+}
+
 fn print_report(sites: Map<Text, Site>, options: Options) {
   growing = Season { start: options.start, end: options.end }
   io.with_stdout(print => {
     print(report.heading(growing, options.depth, options.days))
     for name in sites.keys().sorted() {
       record = sites.get(name) else panic("the name is one of the map's keys")
-      for year in assessment.logged_years(record, growing) {
+      for year in years_to_report(record, growing, options.years) {
         found = assessment.assess(record, growing, year, options.days)
         print(report.section(name, growing, year, found))
       }

@@ -35,6 +35,14 @@ test "a run can span logs, and sites are listed by name and then year" with scen
   })
 }
 
+test "--year chooses the years, and no site is left out of one" with scenarios {
+  with_tool(() => {
+    log = "{header}A,2022-05-02,40\nA,2023-05-02,40\nB,2024-05-02,40\n"
+    expect verdicts("{three_days} --year 2024 --year 2022 --year 2024 -", log)
+      == ["A, 2022: failed", "A, 2024: undetermined", "B, 2022: undetermined", "B, 2024: failed"]
+  })
+}
+
 test "a log that can't be used stops the run before anything is reported" with scenarios {
   with_tool(() => {
     scenarios.write_file("good", "{header}A,2024-05-01,1\n")
