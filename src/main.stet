@@ -12,12 +12,13 @@ import ./well_log { BadLog }
 // Reports whether each wetland site stayed saturated for long enough in each year. A log is a CSV
 // file with the columns site, date and depth, where depth is measured down from the ground.
 data Options {
-  logs: Logs,         // the well logs, or - for standard input
-  start: MonthDay,    // the first day of the growing season
-  end: MonthDay,      // its last day, which may be in the next year
-  depth: Depth,       // the deepest water that counts as saturated, in the logs' unit
-  days: Required,     // how many saturated days in a row are required
-  years: List<Year>,  // report only this year, even for a site with no readings in it
+  logs: Logs,          // the well logs, or - for standard input
+  start: MonthDay,     // the first day of the growing season
+  end: MonthDay,       // its last day, which may be in the next year
+  depth: Depth,        // the deepest water that counts as saturated, in the logs' unit
+  days: Required,      // how many saturated days in a row are required
+  years: List<Year>,   // report only this year, even for a site with no readings in it
+  missing: List<F64>,  // a number that the logs use for a missing reading, such as -9999
 }
 
 Options is cli.Cli {
@@ -26,7 +27,8 @@ Options is cli.Cli {
   end as "--end MM-DD",
   depth as "--depth DEPTH",
   days as "--days N",
-  years as "--year YEAR"
+  years as "--year YEAR",
+  missing as "--missing CODE"
 }
 
 type Logs = List<cli.FileOrDash> where it.size > 0
@@ -37,7 +39,7 @@ type Depth = F64 where it >= 0.0, "can't be negative, since depth is measured do
 type Failure = bad_log(Text) | read_failed(Text) | write_failed(Text)
 
 fn read_log(edit sites: Map<Text, Site>, log: cli.FileOrDash, options: Options) {
-  var parser = well_log.Parser()
+  var parser = well_log.Parser(options.missing)
   io.reader_or_stdin(log.path()).each_line(line => {
     if parser.add_line(line) is some(row) {
       sites

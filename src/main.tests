@@ -43,6 +43,19 @@ test "--year chooses the years, and no site is left out of one" with scenarios {
   })
 }
 
+test "a logger's code for a missing reading is never taken for a depth" with scenarios {
+  with_tool(() => {
+    log = "{header}A,2024-05-01,1\nA,2024-05-02,-9999.00\nA,2024-05-03,777\n"
+    expect run_command("{three_days} -", input: log) == refusal(
+      1,
+      "standard input, line 3: -9999 looks like a code for a missing reading: if so, pass --missing -9999",
+    )
+    expect verdicts("{three_days} --missing -9999 -", log) == ["A, 2024: failed"]
+    expect verdicts("{three_days} --missing -9999 --missing 777 -", log)
+      == ["A, 2024: undetermined"]
+  })
+}
+
 test "a log that can't be used stops the run before anything is reported" with scenarios {
   with_tool(() => {
     scenarios.write_file("good", "{header}A,2024-05-01,1\n")

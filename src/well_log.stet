@@ -17,6 +17,7 @@ pub type Problem =
   | bad_site
   | bad_date(Text)
   | bad_depth(Text)
+  | undeclared_code(F64)
 
 pub fn Problem.message(self) -> Text {
   match self {
@@ -29,15 +30,24 @@ pub fn Problem.message(self) -> Text {
     :bad_site => "the site's name is blank or has a control character"
     :bad_date(cell) => "\"{cell}\" isn't a date such as 2024-05-01 or 2024-05-01 06:30"
     :bad_depth(cell) => "\"{cell}\" isn't a depth: write a number, dry, or nothing if it's missing"
+    :undeclared_code(code) =>
+      "{code} looks like a code for a missing reading: if so, pass --missing {code}"
   }
 }
+
+// Loggers write these when they have no reading. Taken for depths, they'd make a gap wet or dry.
+const usual_missing_codes = [
+  -999.0, -999.9, -999.99, -9999.0, -99999.0, -999999.0, 9999.0, 99999.0, 999999.0,
+]
 
 data Columns { site: Size, date: Size, depth: Size, count: Size }
 
 // Takes a log a line at a time, so that its size doesn't matter.
-pub unique type Parser { rows: csv.LineReader, columns: Columns? = none }
+pub unique type Parser { rows: csv.LineReader, missing_codes: List<F64>, columns: Columns? = none }
 
-pub fn Parser.new() -> Parser { Parser { rows: csv.line_reader(',') } }
+pub fn Parser.new(missing_codes: [F64] = []) -> Parser {
+  Parser { rows: csv.line_reader(','), missing_codes }
+}
 
 // Returns the row that this line completes, if there is one.
 pub fn Parser.add_line(edit self, line: [u8]) -> Row? {
@@ -60,7 +70,7 @@ pub fn Parser.finish(edit self) {
 fn Parser.read_cells(edit self) -> Row? {
   // A spreadsheet saves an empty row as commas.
   if @rows.row.all(cell => cell.is_blank()) { return none }
-  if @columns is some(columns) { return read_row(@rows.row, columns) }
+  if @columns is some(columns) { return read_row(@rows.row, columns, @missing_codes) }
   @columns = read_header(@rows.row)
   none
 }
@@ -80,7 +90,7 @@ fn find_column(names: [Text], wanted: Str) -> Size {
   names.find_where(name => name == wanted) else fail Problem.missing_column(wanted)
 }
 
-fn read_row(cells: [Text], columns: Columns) -> Row {
+fn read_row(cells: [Text], columns: Columns, missing_codes: [F64]) -> Row {
   if cells.size != columns.count { fail Problem.wrong_cell_count(cells.size, columns.count) }
 
   name = unicode.trim(cells[columns.site])
@@ -90,7 +100,7 @@ fn read_row(cells: [Text], columns: Columns) -> Row {
   Row {
     site: name,
     date: read_date(date) else fail Problem.bad_date(date),
-    reading: read_depth(unicode.trim(cells[columns.depth])),
+    reading: read_depth(unicode.trim(cells[columns.depth]), missing_codes),
   }
 }
 
@@ -106,10 +116,13 @@ fn read_date(cell: Str) -> LogDate? {
   LogDate.of(try Date.parse(day))
 }
 
-fn read_depth(cell: Str) -> Reading {
-  match cell.lower_ascii() {
-    "" | "na" | "nan" => :missing
-    "dry" => :dry_well
-    else => :depth(cell.to_float() else fail Problem.bad_depth(cell))
-  }
+fn read_depth(cell: Str, missing_codes: [F64]) -> Reading {
+  word = cell.lower_ascii()
+  if word is "" | "na" | "nan" { return :missing }
+  if word == "dry" { return :dry_well }
+
+  number = cell.to_float() else fail Problem.bad_depth(cell)
+  if missing_codes.any(code => code == number) { return :missing }
+  if usual_missing_codes.any(code => code == number) { fail Problem.undeclared_code(number) }
+  :depth(number)
 }

@@ -35,6 +35,15 @@ test "any other depth is refused" {
   expect row_of("A,2024-05-01,{cell}") fails BadLog { line: 2, problem: :bad_depth(_) }
 }
 
+test "a usual code for a missing reading is refused, but the depths near it aren't" {
+  expect row_of("A,2024-05-01,{each("-999", "-999.9", "-9999.0", "9999")}") fails BadLog {
+    line: 2,
+    problem: :undeclared_code(_),
+  }
+
+  expect row_of("A,2024-05-01,{each("-998", "-99", "999", "99.99")}").reading is :depth(_)
+}
+
 test "a reading belongs to the date that's written, whatever its time" {
   clock = each(" 00:00", "T23:59", " 23:59:59", "T23:30:00-08:00", " 00:30:00+10:00", "T12:00:00Z")
   expect row_of("A,2024-05-01{clock},1").date == date("2024-05-01")
