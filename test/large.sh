@@ -1,0 +1,35 @@
+#!/bin/sh
+# Runs the built program, $PROGRAM, on large logs. It starts in an empty folder.
+set -eu
+
+expect_count() {
+  found=$(grep -c -- "$2" report || true)
+  [ "$found" = "$1" ] || { echo "expected $1 lines with '$2', but found $found"; exit 1; }
+}
+
+# Thirty wells, read every hour for five years: 1.3 million rows, through a pipe. Each is wet from
+# May 1 to 14. In a third of them one hour of May 7 is dry, and in another third that day is lost.
+awk 'BEGIN {
+  print "site,date,depth"
+  split("31 28 31 30 31 30 31 31 30 31 30 31", month_length)
+  for (year = 2019; year <= 2023; year++)
+    for (month = 1; month <= 12; month++)
+      for (day = 1; day <= month_length[month]; day++)
+        for (hour = 0; hour < 24; hour++)
+          for (well = 0; well < 30; well++) {
+            depth = (month == 5 && day <= 14) ? 12.5 : 61.25
+            if (month == 5 && day == 7 && well % 3 == 1 && hour == 15) depth = 30.1
+            if (month == 5 && day == 7 && well % 3 == 2) depth = ""
+            printf "well %d,%d-%02d-%02d %02d:00,%s\n", well, year, month, day, hour, depth
+          }
+}' | "$PROGRAM" --start 04-15 --end 10-15 --depth 30 --days 14 - > report
+expect_count 50 ': met$'
+expect_count 50 ': failed$'
+expect_count 50 ': undetermined$'
+expect_count 50 'Gap that matters  *20..-05-07 (1 day)$'
+
+# The widest span of years, with the longest season, and nearly every day missing.
+printf 'site,date,depth\nA,0001-01-01,1\nA,9998-12-31,1\n' > wide.csv
+"$PROGRAM" --start 07-01 --end 06-30 --depth 30 --days 365 wide.csv > report
+expect_count 9999 ': undetermined$'
+expect_count 1 'Season  *9998-07-01 to 9999-06-30 (365 days)$'
