@@ -107,13 +107,14 @@ fn read_row(cells: [Text], columns: Columns, missing_codes: [F64]) -> Row {
 // A reading belongs to the date that's written, so a time and its offset are checked and dropped.
 fn read_date(cell: Str) -> LogDate? {
   (day, rest) = if cell.has('T') { cell.cut('T') } else { cell.cut(' ') }
-  if rest is some(clock)
-      and time.TimeOfDay.parse(clock) is none
-      and time.parse("{day}T{clock}") is none {
-    return none
-  }
-
+  if rest is some(clock) and not is_time(clock) { return none }
   LogDate.of(try Date.parse(day))
+}
+
+fn is_time(clock: Str) -> Bool {
+  // A spreadsheet writes 06:30 as 6:30.
+  padded = if clock.find(':') == 1 { "0{clock}" } else { "{clock}" }
+  time.TimeOfDay.parse(padded) is not none or time.parse("2000-01-01T{padded}") is not none
 }
 
 fn read_depth(cell: Str, missing_codes: [F64]) -> Reading {

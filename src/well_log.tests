@@ -45,7 +45,15 @@ test "a usual code for a missing reading is refused, but the depths near it aren
 }
 
 test "a reading belongs to the date that's written, whatever its time" {
-  clock = each(" 00:00", "T23:59", " 23:59:59", "T23:30:00-08:00", " 00:30:00+10:00", "T12:00:00Z")
+  clock = each(
+    " 00:00",
+    " 6:30",
+    "T23:59",
+    " 23:59:59",
+    "T23:30:00-08:00",
+    " 00:30:00+10:00",
+    "T12:00:00Z",
+  )
   expect row_of("A,2024-05-01{clock},1").date == date("2024-05-01")
 }
 
