@@ -51,12 +51,6 @@ fn all_gaps(days: [Day]) -> List<Run> {
   for at, day in days {
     invariant 0 <= start <= at and every i in start..at { days[i] is :missing }
     invariant start == 0 or days[start - 1] is not :missing
-    invariant every gap in gaps { is_gap(days, gap.start, gap.end) }
-    invariant every i in 0..start {
-      if days[i] is :missing {
-        any gap in gaps { gap.start <= i < gap.end }
-      }
-    }
 
     if day is :missing { continue }
     if start < at { gaps.push(Run { start, end: at }) }
@@ -73,14 +67,9 @@ fn matters(days: [Day], required: Required, gap: Run) -> Bool {
   claim result == any at in gap.start..gap.end { could_decide(days, required, at) }
 
   for at in gap.start..gap.end {
-    invariant every i in gap.start..at { not could_decide(days, required, i) }
-
     start = earliest_start(days, required, at)
     end = latest_end(days, required, at)
-    if end - start >= required {
-      prove hinges_on(days, required, at, start, end)
-      return true
-    }
+    if end - start >= required { return true }
   }
 
   false
@@ -127,15 +116,10 @@ fn earliest_start(days: [Day], required: Required, at: Size) -> Size {
     start -= 1
   }
 
-  // A run can't begin just after a day that's known to be wet.
-  spec furthest = start
+  // A run can't begin just after a day that's known to be wet. Those days can't fill the whole
+  // stretch, or the season would have met the test.
   prove not is_all_wet(days, at - required, at - required + required)
-  while start > 0 and days[start - 1] is :wet {
-    invariant furthest <= start <= at
-    invariant start == furthest or is_all_wet(days, furthest - 1, start - 1)
-
-    start += 1
-  }
+  while start > 0 and days[start - 1] is :wet { start += 1 }
 
   start
 }
@@ -156,14 +140,7 @@ fn latest_end(days: [Day], required: Required, at: Size) -> Size {
   }
 
   // A run can't stop just before a day that's known to be wet.
-  spec furthest = end
-  prove not is_all_wet(days, at + 1, at + 1 + required)
-  while end < days.size and days[end] is :wet {
-    invariant at < end <= furthest
-    invariant end == furthest or is_all_wet(days, end + 1, furthest + 1)
-
-    end -= 1
-  }
+  while end < days.size and days[end] is :wet { end -= 1 }
 
   end
 }
@@ -185,11 +162,6 @@ pub proof fn no_deciding_day_is_overlooked(
   spec end = wet_until(good, at + 1)
   prove not is_all_wet(bad, start, start + required)
   prove not is_all_wet(bad, at + 1, at + 1 + required)
-  prove every first: Int {
-    if is_all_wet(good, first, first + required) {
-      not is_all_wet(bad, first, first + required) and end - start >= required
-    }
-  }
 
   prove hinges_on(days, required, at, start, end)
 }

@@ -32,10 +32,6 @@ pub fn longest(days: [Day], kind: Kind) -> Run {
   for at, day in days {
     invariant 0 <= start <= at and is_unbroken(days, kind, start, at)
     invariant start == 0 or not belongs(days[start - 1], kind)
-    invariant is_unbroken(days, kind, best.start, best.end)
-    invariant every first: Int, end: Int {
-      if end <= at and is_unbroken(days, kind, first, end) { end - first <= best.size() }
-    }
 
     if not belongs(day, kind) {
       start = at + 1

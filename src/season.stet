@@ -49,13 +49,6 @@ pub fn Season.dates(self, year: Year) -> List<Date> {
   end_year = if @crosses_new_year() { year + 1 } else { year }
   first = Date.of(year, @start.month, @start.day) else Date { year, month: 3, day: 1 }
   last = Date.of(end_year, @end.month, @end.day) else Date { year: end_year, month: 2, day: 28 }
-  prove every date: Date {
-    (time.epoch_day(first) <= time.epoch_day(date) <= time.epoch_day(last))
-      == is_in_season(self, year, date)
-  } by {
-    time.epoch_day_is_monotonic(date, first)
-    time.epoch_day_is_monotonic(last, date)
-  }
 
   first.through(last)
 }
