@@ -5,12 +5,25 @@
 - **Which gaps matter?** Here, those whose readings could change the verdict. A gap is left out if the verdict would be the same whatever it held, however the other gaps turned out.
 - **Can a growing season cross New Year?** Here it can, and it belongs to the year in which it starts.
 - **Is there one season for every site and year?** Here there is, for each run of the command.
+- **Is a partly recorded day missing?** Here it isn't: it's judged on the readings that it has, even one. So a dry reading that turns up later for a day that was counted as saturated can overturn a "met".
 
 ## Rules that must always hold
 1. A site is only told "met" when recorded saturated days alone make a long enough run, and then it always is.
 2. A site is only told "failed" when it would fall short even if every missing day had been wet, and then it always is.
-3. Finding the missing readings later never overturns a "met" or a "failed".
+3. Finding readings for the missing days later never overturns a "met" or a "failed".
 4. An undetermined verdict points to every gap that could change it, and to no other.
 5. Days outside the growing season never lengthen a run.
 6. A day with no reading is never taken for wet or dry, and a line that can't be read is never skipped.
 7. The order of the readings never changes a verdict.
+
+## Other rules
+- Sites are listed by name, in byte order, and then by year. Names must match exactly, apart from spaces around them. Wells that share a name are one site.
+- A reading belongs to the date that's written. Its time may be H:MM or H:MM:SS, and an offset may follow the seconds, but nothing is converted between time zones.
+- Dates must be in the years 0001 to 9998.
+- A season that crosses New Year is named like 2023-2024, and `--year 2023` chooses it. A row between two such seasons counts toward the next when the years are chosen.
+- Outside leap years, a season that starts on 02-29 starts on March 1, and one that ends on it ends on February 28.
+- A season with fewer days than `--days` fails.
+- Of equally long runs, the earliest is shown. A gap is shown whole, as far as the season's edges, even if only some of its days matter.
+- The depths -999, -999.9, -999.99, ±9999, ±99999 and ±999999 are loggers' usual codes for no reading. They're refused unless `--missing` names them.
+- A negative `--depth` is refused, and so are logs that have no rows between them.
+- Blank lines, and rows of nothing but commas, are ignored.
