@@ -30,7 +30,12 @@ table combine(known: Day, added: Day) -> Day {
 
 pub type Site { days: Map<Date, Day> = Map() }
 
-pub fn Site.new() -> Site { Site {} }
+pub fn Site.new() -> Site {
+  // No day is taken for wet or dry until it has a reading.
+  claim every date: Date { result.on(date) is :missing }
+
+  Site {}
+}
 
 pub fn Site.on(self, date: Date) -> Day { @days.get(date) else :missing }
 
