@@ -14,6 +14,13 @@ pub spec fn is_gap(days: [Day], start: Int, end: Int) -> Bool {
     and (end == days.size or days[end] is not :missing)
 }
 
+// Whether each gap ends before any later one starts, so that none is listed twice.
+pub spec fn are_in_order(gaps: [Run]) -> Bool {
+  every later in 0..gaps.size {
+    every earlier in 0..later { gaps[earlier].end < gaps[later].start }
+  }
+}
+
 // Returns the gaps that hold a day which could decide the verdict, in order.
 pub fn that_matter(days: [Day], required: Required) -> List<Run> {
   require verdict.judge(days, required) is :undetermined
@@ -28,6 +35,18 @@ pub fn that_matter(days: [Day], required: Required) -> List<Run> {
     }
   }
 
+  claim are_in_order(result)
+
+  // Nobody is told that the answer is open without being shown where to look.
+  claim not result.is_empty()
+
+  prove every first in 0..=days.size - required {
+    if has_no_dry(days, first, first + required) {
+      is_all_wet(filled(days, 0, days.size, -1), first, first + required)
+    }
+  }
+
+  spec deciding = deciding_day(days, required, days.size)
   gaps = all_gaps(days)
   kept = gaps.filter(gap => matters(days, required, gap))
   prove every gap in gaps {
@@ -36,6 +55,7 @@ pub fn that_matter(days: [Day], required: Required) -> List<Run> {
     }
   }
 
+  prove any gap in kept { gap.start <= deciding < gap.end }
   kept
 }
 
@@ -47,8 +67,11 @@ fn all_gaps(days: [Day]) -> List<Run> {
     }
   }
 
+  claim are_in_order(result)
+
   var gaps = List<Run>(), start = 0
   for at, day in days {
+    invariant are_in_order(gaps) and every gap in gaps { gap.end < start }
     invariant 0 <= start <= at and every i in start..at { days[i] is :missing }
     invariant start == 0 or days[start - 1] is not :missing
 
@@ -205,6 +228,29 @@ pub proof fn a_deciding_day_makes_the_difference(
   prove every first in 0..=days.size - required {
     not is_all_wet(days, first, first + required) and not is_all_wet(bad, first, first + required)
   }
+}
+
+// Finds a missing day that could decide, given that making all those before `end` wet would make a
+// long enough run. If they're made wet one at a time, one of them has to tip the balance.
+spec fn deciding_day(days: [Day], required: Required, end: Int) -> Int {
+  require 0 <= end <= days.size <= 1 << 48, not has_wet_run(days, required)
+  require has_wet_run(filled(days, 0, end, -1), required)
+  decreases end
+  claim 0 <= result < end and days[result] is :missing and could_decide(days, required, result)
+
+  at = end - 1
+  good = filled(days, 0, end, -1)
+  bad = filled(days, 0, at, -1)
+  prove every first in 0..=days.size - required {
+    if is_all_wet(good, first, first + required) {
+      (end > 0 or is_all_wet(days, first, first + required))
+        and (end == 0 or days[at] is :missing or is_all_wet(bad, first, first + required))
+    }
+  }
+
+  if has_wet_run(bad, required) { return deciding_day(days, required, at) }
+  proof no_deciding_day_is_overlooked(days, required, at, good, bad)
+  at
 }
 
 // Makes the missing days in start..end wet, apart from `except`, and the other missing days dry.

@@ -18,20 +18,33 @@ pub data Run { start: Size, end: Size } where start <= end
 pub fn Run.size(self) -> Size { @end - @start }
 
 pub spec fn is_unbroken(days: [Day], kind: Kind, start: Int, end: Int) -> Bool {
-  0 <= start and end <= days.size and every at in start..end { belongs(days[at], kind) }
+  0 <= start and end <= days.size and every at in start..end {
+    days[at] is :wet or days[at] is :missing and kind is :wet_or_missing
+  }
 }
 
 // Returns the earliest of the longest runs, which is empty if no day is of this kind.
 pub fn longest(days: [Day], kind: Kind) -> Run {
   claim is_unbroken(days, kind, result.start, result.end)
   claim every first: Int, end: Int {
-    if is_unbroken(days, kind, first, end) { end - first <= result.size() }
+    if is_unbroken(days, kind, first, end) { end - first <= result.end - result.start }
+  }
+
+  claim every first in 0..result.start, end: Int {
+    if is_unbroken(days, kind, first, end) { end - first < result.end - result.start }
   }
 
   var best = Run { start: 0, end: 0 }, start = 0
   for at, day in days {
     invariant 0 <= start <= at and is_unbroken(days, kind, start, at)
     invariant start == 0 or not belongs(days[start - 1], kind)
+    invariant every first: Int, end: Int {
+      if end <= at and is_unbroken(days, kind, first, end) {
+        end - first <= best.size() and (end - first < best.size() or best.start <= first)
+      }
+    }
+
+    invariant best.size() > 0 or best.start == 0
 
     if not belongs(day, kind) {
       start = at + 1
