@@ -6,6 +6,7 @@ import ./assessment
 import ./report
 import ./season { MonthDay, Season, Year }
 import ./site { Site }
+import ./survey { Survey }
 import ./verdict { Required }
 import ./well_log { BadLog }
 
@@ -38,23 +39,19 @@ type Depth = F64 where it >= 0.0, "can't be negative, since depth is measured do
 
 type Failure = bad_log(Text) | read_failed(Text) | write_failed(Text)
 
-fn read_log(edit sites: Map<Text, Site>, log: cli.FileOrDash, options: Options) {
-  var parser = well_log.Parser(options.missing)
+fn read_log(edit sites: Survey, log: cli.FileOrDash, missing_codes: [F64]) {
+  var parser = well_log.Parser(missing_codes)
   io.reader_or_stdin(log.path()).each_line(line => {
-    if parser.add_line(line) is some(row) {
-      sites
-        .get_or_insert_by(row.site, () => Site())
-        .add(row.date, row.reading.classify(options.depth))
-    }
+    if parser.add_line(line) is some(row) { sites.add(row) }
   })
 
   parser.finish()
 }
 
-fn read_logs(options: Options) -> Map<Text, Site> {
-  var sites = Map<Text, Site>()
+fn read_logs(options: Options) -> Survey {
+  var sites = Survey(options.depth)
   for log in options.logs {
-    read_log(edit sites, log, options) catch e {
+    read_log(edit sites, log, options.missing) catch e {
       name = if log.file() is none { "standard input" } else { log.text() }
       fail match e {
         BadLog(bad) => Failure.bad_log("{name}, line {bad.line}: {bad.problem.message()}")
@@ -75,12 +72,12 @@ fn years_to_report(record: Site, growing: Season, chosen: [Year]) -> List<Year> 
   Set.of(chosen).keys().sorted()
 }
 
-fn print_report(sites: Map<Text, Site>, options: Options) {
+fn print_report(sites: Survey, options: Options) {
   growing = Season { start: options.start, end: options.end }
   io.with_stdout(print => {
     print(report.heading(growing, options.depth, options.days))
-    for name in sites.keys().sorted() {
-      record = sites.get(name) else panic("the name is one of the map's keys")
+    for name in sites.names() {
+      record = sites.site(name)
       for year in years_to_report(record, growing, options.years) {
         found = assessment.assess(record, growing, year, options.days)
         print(report.section(name, growing, year, found))

@@ -1,0 +1,77 @@
+// Files the rows of every log under their sites.
+import time { Date }
+import ./runs { Day }
+import ./site { Site }
+import ./well_log { Row }
+
+// `rows` has every row that was added. It's only there for the claims, and takes no memory.
+pub type Survey {
+  pub readonly max_depth: F64,
+  pub readonly rows: ProofOnly<List<Row>> = proof_only([]),
+  sites: Map<Text, Site> = Map(),
+}
+  claim every name: Text { @sites.has(name) == names_site(@rows, name) }
+  claim every name, record in @sites {
+    every date: Date { record.on(date) == day_in(@rows, @max_depth, name, date) }
+  }
+
+pub spec fn names_site(rows: [Row], name: Str) -> Bool {
+  any row in rows { row.site == name }
+}
+
+// Whether `row` has a reading, wet or dry, for this site and date.
+pub spec fn is_reading_for(row: Row, name: Str, date: Date) -> Bool {
+  row.site == name and row.date == date and row.reading is not :missing
+}
+
+pub spec fn is_saturated(row: Row, max_depth: F64) -> Bool {
+  row.reading is :depth(depth) and depth <= max_depth
+}
+
+// What the rows say about one day at one site.
+pub spec fn day_in(rows: [Row], max_depth: F64, name: Str, date: Date) -> Day {
+  if any row in rows {
+    is_reading_for(row, name, date) and not is_saturated(row, max_depth)
+  } {
+    Day.dry
+  } else if any row in rows { is_reading_for(row, name, date) } {
+    Day.wet
+  } else {
+    Day.missing
+  }
+}
+
+pub fn Survey.new(max_depth: F64) -> Survey {
+  claim result.rows.is_empty() and identical(result.max_depth, max_depth)
+
+  Survey { max_depth }
+}
+
+pub fn Survey.add(edit self, row: Row) {
+  claim identical(@rows, old @rows + [row]) and identical(@max_depth, old @max_depth)
+
+  @sites.get_or_insert_by(row.site, () => Site()).add(row.date, row.reading.classify(@max_depth))
+  @rows = proof_only(@rows + [row])
+}
+
+pub fn Survey.is_empty(self) -> Bool {
+  claim result == @rows.is_empty()
+
+  prove if @rows.size > 0 { @sites.has(@rows[0].site) }
+  @sites.is_empty()
+}
+
+// Lists each site that has a row, once, in byte order.
+pub fn Survey.names(self) -> List<Text> {
+  claim every name: Text { result.has(name) == names_site(@rows, name) }
+  claim every at in 1..result.size { result[at - 1] < result[at] }
+
+  @sites.keys().sorted()
+}
+
+pub fn Survey.site(self, name: Str) -> read Site {
+  proved require names_site(@rows, name)
+  claim every date: Date { result.on(date) == day_in(@rows, @max_depth, name, date) }
+
+  @sites.get(name) else panic("a site that has a row has a record")
+}
