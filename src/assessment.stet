@@ -43,8 +43,25 @@ pub proof fn days_out_of_season_are_ignored(
 
 // Lists the years from the site's first row to its last, including any that have no rows.
 pub fn logged_years(site: Site, season: Season) -> List<Year> {
+  claim every year: Year {
+    result.has(year)
+      == ((any date: Date { site.has_row(date) and season.year_of(date) <= year })
+        and any date: Date { site.has_row(date) and year <= season.year_of(date) })
+  }
+
+  claim every at in 1..result.size { result[at - 1] < result[at] }
+
   years = site.logged_dates().map(date => season.year_of(date))
   first = years.min() else return []
   last = years.max() else return []
-  List.filled_by(last - first + 1, offset => Year(first + offset))
+  prove every date: Date {
+    if site.has_row(date) { first <= season.year_of(date) <= last }
+  }
+
+  listed = List.filled_by(last - first + 1, offset => Year(first + offset))
+  prove every year: Year {
+    if first <= year <= last { listed[year - first] == year }
+  }
+
+  listed
 }

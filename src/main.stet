@@ -5,7 +5,6 @@ import system
 import ./assessment
 import ./report
 import ./season { MonthDay, Season, Year }
-import ./site { Site }
 import ./survey { Survey }
 import ./verdict { Required }
 import ./well_log { BadLog }
@@ -67,18 +66,13 @@ fn read_logs(options: Options) -> Survey {
   sites
 }
 
-fn years_to_report(record: Site, growing: Season, chosen: [Year]) -> List<Year> {
-  if chosen.is_empty() { return assessment.logged_years(record, growing) }
-  Set.of(chosen).keys().sorted()
-}
-
 fn print_report(sites: Survey, options: Options) {
   growing = Season { start: options.start, end: options.end }
   io.with_stdout(print => {
     print(report.heading(growing, options.depth, options.days))
     for name in sites.names() {
       record = sites.site(name)
-      for year in years_to_report(record, growing, options.years) {
+      for year in sites.years(name, growing, options.years) {
         found = assessment.assess(record, growing, year, options.days)
         print(report.section(name, growing, year, found))
       }

@@ -60,6 +60,8 @@ pub fn Season.year_of(self, date: Date) -> Int {
     if is_in_season(self, year, date) { result == year }
   }
 
+  claim result == date.year or is_in_season(self, result, date)
+
   is_carried_over = @crosses_new_year() and (date.month, date.day) <= (@end.month, @end.day)
   if is_carried_over { date.year - 1 } else { date.year }
 }

@@ -32,23 +32,32 @@ pub type Site { days: Map<Date, Day> = Map() }
 
 pub fn Site.new() -> Site {
   // No day is taken for wet or dry until it has a reading.
-  claim every date: Date { result.on(date) is :missing }
+  claim every date: Date { result.on(date) is :missing and not result.has_row(date) }
 
   Site {}
 }
 
 pub fn Site.on(self, date: Date) -> Day { @days.get(date) else :missing }
 
+// Whether `date` has a row, even if its reading is missing.
+pub spec fn Site.has_row(self, date: Date) -> Bool { @days.has(date) }
+
 pub fn Site.add(edit self, date: LogDate, added: Day) {
   claim (@on(date) is :dry) == ((old self).on(date) is :dry or added is :dry)
   claim (@on(date) is :missing) == ((old self).on(date) is :missing and added is :missing)
   claim every other: Date { other == date or @on(other) == (old self).on(other) }
+  claim every other: Date {
+    @has_row(other) == (other == date or (old self).has_row(other))
+  }
 
   @days[date] = combine(@on(date), added)
 }
 
-// Lists every date that has a row, even if its reading is missing.
-pub fn Site.logged_dates(self) -> List<Date> { @days.keys() }
+pub fn Site.logged_dates(self) -> List<Date> {
+  claim every date: Date { result.has(date) == @has_row(date) }
+
+  @days.keys()
+}
 
 // Neither the order of a day's readings nor a repeated one changes what the day counts as.
 pub proof fn order_and_repeats_are_ignored(known: Day, a: Day, b: Day) {

@@ -1,6 +1,8 @@
 // Files the rows of every log under their sites.
 import time { Date }
+import ./assessment
 import ./runs { Day }
+import ./season { Season, Year, is_in_season }
 import ./site { Site }
 import ./well_log { Row }
 
@@ -13,6 +15,11 @@ pub type Survey {
   claim every name: Text { @sites.has(name) == names_site(@rows, name) }
   claim every name, record in @sites {
     every date: Date { record.on(date) == day_in(@rows, @max_depth, name, date) }
+  }
+  claim every name, record in @sites {
+    every date: Date {
+      record.has_row(date) == any row in @rows { row.site == name and row.date == date }
+    }
   }
 
 pub spec fn names_site(rows: [Row], name: Str) -> Bool {
@@ -72,6 +79,36 @@ pub fn Survey.names(self) -> List<Text> {
 pub fn Survey.site(self, name: Str) -> read Site {
   proved require names_site(@rows, name)
   claim every date: Date { result.on(date) == day_in(@rows, @max_depth, name, date) }
+  claim every date: Date {
+    result.has_row(date) == any row in @rows { row.site == name and row.date == date }
+  }
 
   @sites.get(name) else panic("a site that has a row has a record")
+}
+
+// Lists the years to report for one site, in order. `chosen` is empty unless the user named some.
+pub fn Survey.years(self, name: Str, season: Season, chosen: [Year]) -> List<Year> {
+  proved require names_site(@rows, name)
+  claim every year: Year {
+    result.has(year)
+      == if chosen.is_empty() {
+        (any row in @rows { row.site == name and season.year_of(row.date) <= year })
+          and any row in @rows { row.site == name and year <= season.year_of(row.date) }
+      } else {
+        chosen.has(year)
+      }
+  }
+
+  claim every at in 1..result.size { result[at - 1] < result[at] }
+
+  // No site drops out of the report, and nor does a season that has a row, unless the user asks.
+  claim not result.is_empty()
+  claim every row in @rows, year: Year {
+    if chosen.is_empty() and row.site == name and is_in_season(season, year, row.date) {
+      result.has(year)
+    }
+  }
+
+  if chosen.is_empty() { return assessment.logged_years(@site(name), season) }
+  Set.of(chosen).keys().sorted()
 }
