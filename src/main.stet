@@ -2,7 +2,6 @@
 import cli
 import io
 import system
-import ./assessment
 import ./report
 import ./season { MonthDay, Season, Year }
 import ./survey { Survey }
@@ -67,15 +66,22 @@ fn read_logs(options: Options) -> Survey {
 }
 
 fn print_report(sites: Survey, options: Options) {
+  // The report is the heading and then each site in turn, with nothing left out or added.
+  spec season = Season { start: options.start, end: options.end }
+  claim if succeeds {
+    io.printed()
+      == report.heading(season, options.depth, options.days).bytes
+        + sites.names().flat_map(name => {
+          report.site_sections(sites, name, season, options.years, options.days).bytes
+        })
+  }
+
   growing = Season { start: options.start, end: options.end }
+  names = sites.names()
   io.with_stdout(print => {
     print(report.heading(growing, options.depth, options.days))
-    for name in sites.names() {
-      record = sites.site(name)
-      for year in sites.years(name, growing, options.years) {
-        found = assessment.assess(record, growing, year, options.days)
-        print(report.section(name, growing, year, found))
-      }
+    for name in names {
+      print(report.site_sections(sites, name, growing, options.years, options.days))
     }
   }) catch e {
     fail Failure.write_failed("the report is incomplete: {e.text()}")

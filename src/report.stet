@@ -1,9 +1,10 @@
 // Words the verdicts, with the dates behind them.
 import time { Date }
-import ./assessment { Assessment }
+import ./assessment { Assessment, assess }
 import ./gaps
 import ./runs { Run }
 import ./season { Season, Year }
+import ./survey { Survey, names_site }
 import ./verdict { Required }
 
 const label_width = 22
@@ -18,7 +19,29 @@ pub fn heading(season: Season, max_depth: F64, required: Required) -> Text {
     """
 }
 
-pub fn section(name: Str, season: Season, year: Year, found: Assessment) -> Text {
+// Words each of one site's years.
+pub fn site_sections(
+  sites: Survey,
+  name: Str,
+  season: Season,
+  chosen: [Year],
+  required: Required,
+) -> Text {
+  proved require names_site(sites.rows, name)
+  claim result.bytes == sites.years(name, season, chosen).flat_map(year => {
+    section(name, season, year, assess(sites.site(name), season, year, required)).bytes
+  })
+
+  record = sites.site(name)
+  var text = ""
+  for year in sites.years(name, season, chosen) {
+    text += section(name, season, year, assess(record, season, year, required))
+  }
+
+  text
+}
+
+fn section(name: Str, season: Season, year: Year, found: Assessment) -> Text {
   years = if season.crosses_new_year() { "{year}-{year + 1}" } else { "{year}" }
   var text = "\n{name}, {years}: {found.verdict.name}\n"
   text += line("Season", span(found.dates, Run { start: 0, end: found.dates.size }))
