@@ -38,8 +38,32 @@ type Depth = F64 where it >= 0.0, "can't be negative, since depth is measured do
 type Failure = bad_log(Text) | read_failed(Text) | write_failed(Text)
 
 fn read_log(edit sites: Survey, log: cli.FileOrDash, missing_codes: [F64]) {
+  // Every row that the parser returns is filed, nothing else is, and no mistake is passed over.
+  claim before Survey.add(_, row) {
+    last well_log.Parser.add_line returned some(parsed) and identical(parsed, row)
+  }
+
+  claim if succeeds {
+    well_log.Parser.add_line never failed and well_log.Parser.finish returned _
+  }
+
+  claim identical(sites.max_depth, old sites.max_depth)
+  claim every row in old sites.rows {
+    any kept in sites.rows { identical(kept, row) }
+  }
+
+  claim every well_log.Parser.add_line returned parsed {
+    if parsed is some(row) {
+      any kept in sites.rows { identical(kept, row) }
+    }
+  }
+
   var parser = well_log.Parser(missing_codes)
   io.reader_or_stdin(log.path()).each_line(line => {
+    claim if succeeds {
+      any well_log.Parser.add_line(_, given) returned _ { given == line }
+    }
+
     if parser.add_line(line) is some(row) { sites.add(row) }
   })
 
@@ -47,6 +71,30 @@ fn read_log(edit sites: Survey, log: cli.FileOrDash, missing_codes: [F64]) {
 }
 
 fn read_logs(options: Options) -> Survey {
+  claim if succeeds {
+    read_log never failed and read_log.calls.size == options.logs.size
+  }
+
+  claim if succeeds {
+    every log in options.logs {
+      any read_log(_, name, codes) returned _ {
+        identical(name, log) and identical(codes, options.missing)
+      }
+    }
+  }
+
+  claim if succeeds {
+    identical(result.max_depth, options.depth) and not result.rows.is_empty()
+  }
+
+  claim if succeeds {
+    every well_log.Parser.add_line returned parsed {
+      if parsed is some(row) {
+        any kept in result.rows { identical(kept, row) }
+      }
+    }
+  }
+
   var sites = Survey(options.depth)
   for log in options.logs {
     read_log(edit sites, log, options.missing) catch e {
@@ -93,6 +141,17 @@ fn complain(exit_code: u8, message: Str) -> u8 {
 }
 
 fn main() -> u8 {
+  // Nothing is reported until every log has been read, and a report that's cut short isn't a
+  // success.
+  claim before print_report(sites, options) {
+    (any cli.read<Options>(_, _, _, _, _) returned given { identical(given, options) })
+      and any read_logs(asked) returned read {
+        identical(asked, options) and identical(read, sites)
+      }
+  }
+
+  claim if read_logs called { (result == 0) == (print_report returned _) }
+
   options = cli.read<Options>("hydroperiod", reject_repeats: true) catch e { return cli.report(e) }
   print_report(read_logs(options), options) catch failure {
     return match failure {
