@@ -26,4 +26,5 @@
 - Of equally long runs, the earliest is shown. A gap is shown whole, as far as the season's edges, even if only some of its days matter.
 - The depths -999, -999.9, -999.99, ±9999, ±99999 and ±999999 are loggers' usual codes for no reading. They're refused unless `--missing` names them.
 - A negative `--depth` is refused, and so are logs that have no rows between them.
+- A quoted cell is refused if it has a line break, as many commas as a row, and a date by itself between commas or line breaks. That's what two ditto marks (") make of the rows between them, which would otherwise be lost.
 - Blank lines, and rows of nothing but commas, are ignored.

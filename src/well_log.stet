@@ -10,6 +10,7 @@ pub data BadLog { line: Int, problem: Problem }
 
 pub type Problem =
   | not_csv(csv.ErrorKind)
+  | swallowed_row
   | no_header
   | missing_column(Text)
   | repeated_column(Text)
@@ -22,6 +23,7 @@ pub type Problem =
 pub fn Problem.message(self) -> Text {
   match self {
     :not_csv(kind) => "{kind.message()}"
+    :swallowed_row => "a quoted cell runs on into another row: look for a stray \" or a ditto mark"
     :no_header => "the log is empty, and needs a header such as site,date,depth"
     :missing_column(name) => "the header has no column called {name}"
     :repeated_column(name) => "the header has two columns called {name}"
@@ -70,9 +72,18 @@ pub fn Parser.finish(edit self) {
 fn Parser.read_cells(edit self) -> Row? {
   // A spreadsheet saves an empty row as commas.
   if @rows.row.all(cell => cell.is_blank()) { return none }
+  if @rows.row.any(cell => hides_a_row(cell, @rows.row.size)) { fail Problem.swallowed_row }
   if @columns is some(columns) { return read_row(@rows.row, columns, @missing_codes) }
   @columns = read_header(@rows.row)
   none
+}
+
+// To CSV, all that lies between two ditto marks is one cell, and in a column that's ignored it
+// would vanish. Such a cell has a line break, a whole row's commas and a date by itself.
+fn hides_a_row(cell: Str, cell_count: Size) -> Bool {
+  cell.has('\n')
+    and cell.count(",") >= cell_count - 1
+    and cell.replace("\n", ",").split(',').any(piece => read_date(unicode.trim(piece)) is not none)
 }
 
 fn read_header(cells: [Text]) -> Columns {

@@ -81,3 +81,27 @@ test "each other mistake is reported with its line" {
   expect complaint("{header}{each(" ", "A\u{1b}", "\"A\nB\"")},2024-05-01,1")
     == "2: the site's name is blank or has a control character"
 }
+
+// To CSV, two ditto marks are one quoted cell that holds all that's between them.
+test "a row that a stray quote would swallow is never lost" {
+  log = each(
+    "site,date,depth,notes\nA,2024-05-01,1,\"\nA,2024-05-01,99,\"",
+    "notes,site,date,depth\n\",A,2024-05-01,99\n\",A,2024-05-02,1",
+    "date,notes,site,depth\n2024-05-01,\",A,99\n2024-05-02 6:30,\",A,1",
+    "site,date,depth,notes\nA,2024-05-01,1,\"new\nA, 2024-05-02 ,99,\nA,2024-05-03,1,pipe 6\"",
+  )
+  expect complaint(log)
+    == `2: a quoted cell runs on into another row: look for a stray " or a ditto mark`
+}
+
+test "nor is one that the header would swallow" {
+  expect rows_of("site,date,depth,\"\nA,2024-05-01,99,\"\nA,2024-05-02,1,") fails BadLog {
+    line: 1,
+    problem: :swallowed_row,
+  }
+}
+
+test "a note may still have commas, dates and several lines" {
+  note = each("wet, cold, muddy,\nand windy", "visits:\n2024-05-01\n2024-05-08", "A,2024-05-01,1,x")
+  expect rows_of("site,date,depth,notes\nA,2024-05-01,1,\"{note}\"").size == 1
+}
