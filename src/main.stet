@@ -48,6 +48,7 @@ fn read_log(edit sites: Survey, log: cli.FileOrDash, missing_codes: [F64]) {
   }
 
   claim identical(sites.max_depth, old sites.max_depth)
+  claim before well_log.Parser.new(codes) { identical(codes, missing_codes) }
   claim every row in old sites.rows {
     any kept in sites.rows { identical(kept, row) }
   }

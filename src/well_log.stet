@@ -44,15 +44,78 @@ const usual_missing_codes = [
 
 data Columns { site: Size, date: Size, depth: Size, count: Size }
 
+spec fn is_empty_row(cells: [Text]) -> Bool {
+  every cell in cells { cell.is_blank() }
+}
+
+spec fn is_header(cells: [Text], columns: Columns) -> Bool {
+  columns.count == cells.size
+    and is_only_column(cells, columns.site, "site")
+    and is_only_column(cells, columns.date, "date")
+    and is_only_column(cells, columns.depth, "depth")
+}
+
+spec fn is_only_column(cells: [Text], column: Int, name: Str) -> Bool {
+  0 <= column < cells.size
+    and every at, cell in cells { (unicode.name_key(cell) == name) == (at == column) }
+}
+
+// Whether each part of `row` is what its own cell says.
+spec fn spells(cells: [Text], columns: Columns, missing_codes: [F64], row: Row) -> Bool {
+  cells.size == columns.count
+    and cells.get(columns.site) is some(name)
+    and row.site == unicode.trim(name)
+    and cells.get(columns.date) is some(date)
+    and unicode.trim(date).starts_with("{row.date}")
+    and cells.get(columns.depth) is some(depth)
+    and means(unicode.trim(depth), missing_codes, row.reading)
+}
+
+// Only a number that's no code for a missing reading is a depth, and nothing unclear is missing.
+spec fn means(cell: Str, missing_codes: [F64], reading: Reading) -> Bool {
+  match reading {
+    :depth(depth) => cell.to_float() is some(number)
+      and identical(number, depth)
+      and (every code in missing_codes { code != depth })
+      and every code in usual_missing_codes { code != depth }
+    :dry_well => cell.lower_ascii() == "dry"
+    :missing => cell.lower_ascii() is "" | "na" | "nan"
+      or cell.to_float() is some(number) and any code in missing_codes { code == number }
+  }
+}
+
 // Takes a log a line at a time, so that its size doesn't matter.
 pub unique type Parser { rows: csv.LineReader, missing_codes: List<F64>, columns: Columns? = none }
 
 pub fn Parser.new(missing_codes: [F64] = []) -> Parser {
+  claim identical(result.missing_codes, missing_codes) and result.columns is none
+
   Parser { rows: csv.line_reader(','), missing_codes }
 }
 
 // Returns the row that this line completes, if there is one.
 pub fn Parser.add_line(edit self, line: [u8]) -> Row? {
+  // A line gives a row or a failure, unless it's blank, the header or the start of a longer row.
+  claim if succeeds {
+    any csv.LineReader.add_line(_, given) returned outcome {
+      given == line and match outcome {
+        :invalid(_) => false
+        :need_input => result is none
+        :row => (result is none) == (old @columns is none or is_empty_row(@rows.row))
+      }
+    }
+  }
+
+  claim if succeeds and result is some(row) {
+    @columns is some(columns) and spells(@rows.row, columns, @missing_codes, row)
+  }
+
+  claim identical(@missing_codes, old @missing_codes)
+    and (old @columns is none or @columns == old @columns)
+  claim if succeeds and old @columns is none and @columns is some(columns) {
+    is_header(@rows.row, columns)
+  }
+
   match @rows.add_line(line) {
     :need_input => none
     :invalid(kind) => fail BadLog { line: @rows.error_line(), problem: :not_csv(kind) }
@@ -62,6 +125,11 @@ pub fn Parser.add_line(edit self, line: [u8]) -> Row? {
 
 // Fails if the log stops before its header or in the middle of a row.
 pub fn Parser.finish(edit self) {
+  claim if succeeds {
+    @columns is not none
+      and any csv.LineReader.end(_) returned outcome { outcome is not :invalid(_) }
+  }
+
   if @rows.end() is :invalid(kind) {
     fail BadLog { line: @rows.error_line(), problem: :not_csv(kind) }
   }
@@ -87,6 +155,8 @@ fn hides_a_row(cell: Str, cell_count: Size) -> Bool {
 }
 
 fn read_header(cells: [Text]) -> Columns {
+  claim if succeeds { is_header(cells, result) }
+
   names = cells.map(cell => unicode.name_key(cell))
   Columns {
     site: find_column(names, "site"),
@@ -97,11 +167,17 @@ fn read_header(cells: [Text]) -> Columns {
 }
 
 fn find_column(names: [Text], wanted: Str) -> Size {
+  claim if succeeds {
+    result < names.size and every at, name in names { (name == wanted) == (at == result) }
+  }
+
   if names.count(name => name == wanted) > 1 { fail Problem.repeated_column(wanted) }
   names.find_where(name => name == wanted) else fail Problem.missing_column(wanted)
 }
 
 fn read_row(cells: [Text], columns: Columns, missing_codes: [F64]) -> Row {
+  claim if succeeds { spells(cells, columns, missing_codes, result) }
+
   if cells.size != columns.count { fail Problem.wrong_cell_count(cells.size, columns.count) }
 
   name = unicode.trim(cells[columns.site])
@@ -117,6 +193,8 @@ fn read_row(cells: [Text], columns: Columns, missing_codes: [F64]) -> Row {
 
 // A reading belongs to the date that's written, so a time and its offset are checked and dropped.
 fn read_date(cell: Str) -> LogDate? {
+  claim if result is some(date) { cell.starts_with("{date}") }
+
   (day, rest) = if cell.has('T') { cell.cut('T') } else { cell.cut(' ') }
   if rest is some(clock) and not is_time(clock) { return none }
   LogDate.of(try Date.parse(day))
@@ -129,6 +207,8 @@ fn is_time(clock: Str) -> Bool {
 }
 
 fn read_depth(cell: Str, missing_codes: [F64]) -> Reading {
+  claim if succeeds { means(cell, missing_codes, result) }
+
   word = cell.lower_ascii()
   if word is "" | "na" | "nan" { return :missing }
   if word == "dry" { return :dry_well }
