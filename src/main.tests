@@ -56,6 +56,75 @@ test "a logger's code for a missing reading is never taken for a depth" with sce
   })
 }
 
+test "each usual code is a missing reading once it's named, and naming one lets no other in"
+    with scenarios {
+  codes = ["-999", "-999.9", "-999.99", "-9999", "9999", "-99999", "99999", "-999999", "999999"]
+  with_tool(() => {
+    for code in codes {
+      log = "{header}A,2024-05-01,1\nA,2024-05-02,{code}\nA,2024-05-03,1\n"
+      expect verdicts("{three_days} --missing {code} -", log) == ["A, 2024: undetermined"]
+
+      others = codes.filter(other => other != code).map(other => "--missing {other}").join(" ")
+      expect run_command("{three_days} {others} -", input: log) == refusal(
+        1,
+        "standard input, line 3: {code} looks like a code for a missing reading: if so, pass --missing {code}",
+      )
+    }
+  })
+}
+
+// Lines that can't be read, in a log whose columns are site, date, depth and notes.
+table BadLine | text: Str            | message: Str {
+  no_site     | " ,2024-05-02,1,"    | "the site's name is blank or has a control character"
+  only_a_note | ",,,lost"            | "the site's name is blank or has a control character"
+  no_date     | "A,,1,"              | `"" isn't a date such as 2024-05-01 or 2024-05-01 06:30`
+  bad_day     | "A,2024-02-30,,"     | `"2024-02-30" isn't a date such as 2024-05-01 or 2024-05-01 06:30`
+  header      | "site,date,depth,"   | `"date" isn't a date such as 2024-05-01 or 2024-05-01 06:30`
+  bad_depth   | "A,1999-01-01,?,"    | `"?" isn't a depth: write a number, dry, or nothing if it's missing`
+  comment     | "# recalibrated"     | "the row has 1 cell, but the header has 4"
+  cut_short   | "A,2024-05-02,1"     | "the row has 3 cells, but the header has 4"
+  extra_cell  | "A,2024-05-02,1,5,"  | "the row has 5 cells, but the header has 4"
+  inch_mark   | `A,2024-05-02,1",`   | "an unquoted cell contains a quote"
+  after_quote | `A,2024-05-02,"1"5,` | "there's text after a cell's closing quote"
+  bare_cr     | "A,2024-05-02,1,\rB" | "a CR isn't followed by an LF"
+}
+
+// Each of these is read without complaint, and the last takes two lines.
+table GoodLine | text: Str {
+  reading      | "A,2024-05-01,1,"
+  blank        | ""
+  commas       | ",,,"
+  long_note    | "B,2024-05-02,dry,\"pipe\nbent\""
+}
+
+test "a bad line is named and stops the report, whatever is around it" (
+  above: List<GoodLine>,
+  below: List<GoodLine>,
+  has_crlf: Bool,
+) with scenarios {
+  ending = if has_crlf { "\r\n" } else { "\n" }
+  top = "site,date,depth,notes{ending}" + above.map(line => "{line.text}{ending}").join("")
+  bottom = below.map(line => "{ending}{line.text}").join("")
+  line_number = 2 + above.size + above.count(line => line is :long_note)
+  with_tool(() => {
+    scenarios.write_file("good", "{header}A,2024-05-01,1\n")
+    for bad in BadLine.all {
+      expect run_command("{three_days} --year 2024 good - good", input: "{top}{bad.text}{bottom}")
+        == refusal(1, "standard input, line {line_number}: {bad.message}")
+    }
+  })
+}
+
+test "a log that's cut off in a quote, or isn't UTF-8, is refused" with scenarios {
+  good = "{header}A,2024-05-01,1\n"
+  with_tool(() => {
+    expect run_command("{three_days} -", input: "{good}A,2024-05-02,\"1")
+      == refusal(1, "standard input, line 3: a quote isn't closed")
+    expect run_command("{three_days} -", input: concat([good, "R", [0xed], "o,2024-05-02,1\n"]))
+      == refusal(1, "standard input, line 3: the data isn't valid UTF-8")
+  })
+}
+
 test "a log that can't be used stops the run before anything is reported" with scenarios {
   with_tool(() => {
     scenarios.write_file("good", "{header}A,2024-05-01,1\n")

@@ -36,11 +36,9 @@ test "any other depth is refused" {
 }
 
 test "a usual code for a missing reading is refused, but the depths near it aren't" {
-  expect row_of("A,2024-05-01,{each("-999", "-999.9", "-9999.0", "9999")}") fails BadLog {
-    line: 2,
-    problem: :undeclared_code(_),
-  }
-
+  code = each("-999", "-999.9", "-999.99", "-9999", "9999", "-99999", "99999", "-999999", "999999")
+  expect row_of("A,2024-05-01,{code}") fails BadLog { line: 2, problem: :undeclared_code(_) }
+  expect row_of("A,2024-05-01,-9999.0") fails BadLog { line: 2, problem: :undeclared_code(_) }
   expect row_of("A,2024-05-01,{each("-998", "-99", "999", "99.99")}").reading is :depth(_)
 }
 
