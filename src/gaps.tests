@@ -1,3 +1,4 @@
+import ./model { deciding_gaps, every_filling }
 import ./sketch { sketch }
 
 fn gaps_in(letters: Str, required: Required) -> List<(Int, Int)> {
@@ -17,13 +18,6 @@ test "nor does a gap that only counts once another has settled the verdict" {
   expect gaps_in("?W?WW", 3) == [(2, 3)]
 }
 
-// Every text that can be made by replacing each ? with one of `choices`.
-fn every_filling(letters: Str, choices: [Str]) -> List<Text> {
-  (before, rest) = letters.cut('?')
-  after = rest else return [letters]
-  every_filling(after, choices).flat_map(ending => choices.map(one => "{before}{one}{ending}"))
-}
-
 // The model tries every way that the missing days could have gone.
 test "every season of up to seven days agrees with a model" {
   size = each(1..=7)
@@ -37,18 +31,7 @@ test "every season of up to seven days agrees with a model" {
     expect (answer is :failed) == (successes == 0)
     if answer is not :undetermined { continue }
 
-    var expected = List<(Int, Int)>(), start = 0
-    for gap in letters.replace("W", ".").split('.') {
-      end = start + gap.size
-      changes_outcome = outcomes.any(outcome => {
-        outcome.contains(run)
-          != "{outcome[..start]}{".".repeat(gap.size)}{outcome[end..]}".contains(run)
-      })
-
-      if changes_outcome { expected.push((start, end)) }
-      start = end + 1
-    }
-
+    expected = deciding_gaps(letters, required)
     expect not expected.is_empty()
     expect gaps_in(letters, required) == expected
   }

@@ -1,5 +1,7 @@
 // These tests run the real main on a simulated machine.
+import random
 import server/scenarios { CommandResult, run_command, start_command }
+import ./model { Criteria, Entry }
 
 const example: [u8] = embed "../example/wells.csv"
 const example_report: [u8] = embed "../example/report.txt"
@@ -204,6 +206,105 @@ test "verdicts match a simple model, whichever way round the rows come" (
         header + ordered.join("\n"),
       )
       expect found.filter(line => line.contains("2023-2024")) == expected
+    }
+  })
+}
+
+fn entry(site: Str, date: Int, cell: Cell) -> Entry {
+  Entry { site, date, cell: cell.text, letter: cell.letter }
+}
+
+// Shuffles the rows, deals them out to a file and standard input, whose columns are in different
+// orders, and compares all that the program prints with the model's report.
+fn expect_model_report(entries: [Entry], criteria: Criteria, edit rng: random.Rng) {
+  var shuffled = copy entries, file = "{header}", input = "depth,notes,date,site\n"
+  rng.shuffle(edit shuffled)
+  for row in shuffled {
+    date = model.date_text(row.date)
+    if rng.below(2) == 0 {
+      file += "{row.site},{date},{row.cell}\n"
+    } else {
+      input += "{row.cell},x,{date} 23:59, {row.site} \n"
+    }
+  }
+
+  season = "--start {model.day_text(criteria.start)} --end {model.day_text(criteria.end)}"
+  years = criteria.years.map(year => "--year {year} ").join("")
+  scenarios.write_file("log", file)
+  expect run_command("{season} --depth 30 --days {criteria.required} {years}log -", input: input)
+    == CommandResult { stdout: model.expected_report(entries, criteria) }
+}
+
+// These touch the end of a month, February 29 and New Year in each way that a season can.
+const short_seasons = [
+  (505, 505),
+  (427, 505),
+  (225, 304),
+  (229, 305),
+  (224, 229),
+  (229, 229),
+  (1227, 1231),
+  (101, 106),
+  (1228, 104),
+  (1231, 101),
+]
+
+test "the whole report matches the model, for short seasons" (seed: u64) with scenarios {
+  var rng = random.new(seed)
+  with_tool(() => {
+    for (start, end) in short_seasons {
+      // 2000 and 2024 are leap years, but 2100 isn't.
+      first_year = [998, 1999, 2023, 2099][rng.below(4)]
+      years = List.filled_by(max(rng.below(8) - 4, 0), _ => first_year - 1 + rng.below(5))
+      criteria = Criteria { start, end, required: 1 + rng.below(5), years }
+
+      // Each site has rows in some of three years, in the season and for days on both sides of it.
+      var entries: List<Entry> = [entry("Fen", first_year * 10000 + 701, :blank)]
+      for site in ["Marsh", "Marsh 2", "marsh"] {
+        for year in first_year..first_year + 3 {
+          if rng.below(3) == 0 { continue }
+          wider = Criteria {
+            ..criteria,
+            start: if start == 101 { 1230 } else { start - 2 },
+            end: if end == 1231 { 102 } else { end + 2 },
+          }
+
+          for date in wider.dates(year) {
+            for _ in 0..[0, 1, 1, 2][rng.below(4)] {
+              cell = if rng.below(2) == 0 { Cell.at_limit } else { Cell.all[rng.below(5)] }
+              entries.push(entry(site, date, cell))
+            }
+          }
+        }
+      }
+
+      expect_model_report(entries, criteria, edit rng)
+    }
+  })
+}
+
+test "the whole report matches the model, for seasons of up to a year" (seed: u64) with scenarios {
+  var rng = random.new(seed)
+  days = model.dates_between(2024_0101, 2024_1231).map(date => date % 10000)
+  with_tool(() => {
+    for (start, end) in [(101, 1231), (301, 229), (days[rng.below(366)], days[rng.below(366)])] {
+      year = 2023 + rng.below(2)
+      criteria = Criteria { start, end, required: 7 + rng.below(60), years: [year] }
+
+      // The model tries every outcome, so few days can be missing. They fall on dry days, since
+      // those are what end the runs.
+      var entries = List<Entry>(), lost = 0
+      for date in model.dates_between(year * 10000 + 101, (year + 1) * 10000 + 1231) {
+        if rng.below(12) > 0 {
+          entries.push(entry("Marsh", date, :ponded))
+        } else if lost < 5 and rng.below(3) == 0 and criteria.dates(year).has(date) {
+          lost += 1
+        } else {
+          entries.push(entry("Marsh", date, :too_deep))
+        }
+      }
+
+      expect_model_report(entries, criteria, edit rng)
     }
   })
 }

@@ -1,0 +1,136 @@
+// A slow, plain version of the whole report, written from README.md and NOTES.md. It shares no code
+// with the program, and has a calendar of its own.
+
+// A date is the number YYYYMMDD, and a day of the year is MMDD. A row's letter is W for a wet
+// reading, . for a dry one and ? for a missing one.
+pub data Entry { site: Text, date: Int, cell: Text, letter: Text }
+pub data Criteria { start: Int, end: Int, required: Int, years: List<Int> = [] }
+
+pub fn next_date(date: Int) -> Int {
+  (year, month, day) = (date / 10000, date / 100 % 100, date % 100)
+  february = if year % 4 == 0 and (year % 100 != 0 or year % 400 == 0) { 29 } else { 28 }
+  if day < [31, february, 31, 30, 31, 30, 31, 31, 30, 31, 30, 31][month - 1] { return date + 1 }
+  if month < 12 { date - day + 101 } else { (year + 1) * 10000 + 101 }
+}
+
+pub fn day_text(day: Int) -> Text { "{(day / 100).zero_pad(2)}-{(day % 100).zero_pad(2)}" }
+pub fn date_text(date: Int) -> Text { "{(date / 10000).zero_pad(4)}-{day_text(date % 10000)}" }
+
+// Lists the dates that exist from `first` to `last`. Neither of those has to.
+pub fn dates_between(first: Int, last: Int) -> List<Int> {
+  var dates = List<Int>(), date = first / 100 * 100 + 1
+  while date <= last {
+    if date >= first { dates.push(date) }
+    date = next_date(date)
+  }
+
+  dates
+}
+
+pub fn Criteria.dates(self, year: Int) -> List<Int> {
+  last_year = if @end < @start { year + 1 } else { year }
+  dates_between(year * 10000 + @start, last_year * 10000 + @end)
+}
+
+// Every text that can be made by replacing each ? with one of `choices`.
+pub fn every_filling(letters: Str, choices: [Str]) -> List<Text> {
+  (before, rest) = letters.cut('?')
+  after = rest else return [letters]
+  every_filling(after, choices).flat_map(ending => choices.map(one => "{before}{one}{ending}"))
+}
+
+// Returns the start and end of each gap for which drying it out changes some outcome.
+pub fn deciding_gaps(letters: Str, required: Int) -> List<(Int, Int)> {
+  run = "W".repeat(required)
+  outcomes = every_filling(letters, ["W", "."])
+  var found = List<(Int, Int)>(), start = 0
+  for gap in letters.replace("W", ".").split('.') {
+    end = start + gap.size
+    changes_outcome = gap.size > 0 and outcomes.any(outcome => {
+      outcome.contains(run)
+        != "{outcome[..start]}{".".repeat(gap.size)}{outcome[end..]}".contains(run)
+    })
+
+    if changes_outcome { found.push((start, end)) }
+    start = end + 1
+  }
+
+  found
+}
+
+fn period(dates: [Int]) -> Text {
+  if dates.size == 0 { return "none" }
+  if dates.size == 1 { return "{date_text(dates[0])} (1 day)" }
+  "{date_text(dates[0])} to {date_text(dates[dates.size - 1])} ({dates.size} days)"
+}
+
+fn longest_period(letters: Str, dates: [Int]) -> Text {
+  var run = ""
+  while letters.contains("{run}W") { run += "W" }
+  start = letters.find_bytes(run) else panic("the run was found before")
+  period(dates[start..start + run.size])
+}
+
+fn section(site: Str, entries: [Entry], criteria: Criteria, year: Int) -> Text {
+  dates = criteria.dates(year)
+  letters = dates
+    .map(date => {
+      seen = entries.filter(entry => entry.date == date).map(entry => entry.letter).join("")
+      if seen.contains(".") { "." } else if seen.contains("W") { "W" } else { "?" }
+    })
+    .join("")
+
+  hopeful = letters.replace("?", "W")
+  run = "W".repeat(criteria.required)
+  verdict = if letters.contains(run) {
+    "met"
+  } else if hopeful.contains(run) {
+    "undetermined"
+  } else {
+    "failed"
+  }
+
+  years = if criteria.end < criteria.start { "{year}-{year + 1}" } else { "{year}" }
+  (wet, dry, missing) = (letters.count("W"), letters.count("."), letters.count("?"))
+
+  var text = "\n{site}, {years}: {verdict}\n"
+  text += "  Season                {period(dates)}\n"
+  text += "  Days                  {wet} saturated, {dry} not saturated, {missing} missing\n"
+  text += "  Longest recorded run  {longest_period(letters, dates)}\n"
+  if verdict != "met" {
+    text += "  Longest possible run  {longest_period(hopeful, dates)}\n"
+  }
+
+  if verdict != "undetermined" { return text }
+  for (start, end) in deciding_gaps(letters, criteria.required) {
+    text += "  Gap that matters      {period(dates[start..end])}\n"
+  }
+
+  text
+}
+
+fn years_of(entries: [Entry], criteria: Criteria) -> List<Int> {
+  if not criteria.years.is_empty() { return Set.of(criteria.years).keys().sorted() }
+  years = entries
+    .map(entry => {
+      year = entry.date / 10000
+      if criteria.dates(year - 1).has(entry.date) { year - 1 } else { year }
+    })
+    .sorted()
+
+  List.filled_by(years[years.size - 1] - years[0] + 1, offset => years[0] + offset)
+}
+
+// The depth limit is always 30.
+pub fn expected_report(entries: [Entry], criteria: Criteria) -> Text {
+  days = if criteria.required == 1 { "day" } else { "days in a row" }
+  var text = "Growing season: {day_text(criteria.start)} to {day_text(criteria.end)}\n"
+  text += "Saturated: depth to water of 30 or less, in every reading of the day\n"
+  text += "Required: {criteria.required} saturated {days}\n"
+  for site in Set.of(entries.map(entry => entry.site)).keys().sorted() {
+    own = entries.filter(entry => entry.site == site)
+    for year in years_of(own, criteria) { text += section(site, own, criteria, year) }
+  }
+
+  text
+}
