@@ -1,9 +1,93 @@
 // The rules of NOTES.md, stated for a site's rows as they're read. There's no code here.
+import time { Date }
 import ./assessment { assess }
+import ./runs { Day, Kind }
 import ./season { Season, Year, is_in_season }
-import ./survey { Survey, is_reading_for, names_site }
+import ./survey { Survey, day_in, is_reading_for, names_site }
 import ./verdict { Required }
 import ./well_log { Row }
+
+// One site's season in one year.
+pub spec data Scope { name: Text, season: Season, year: Year }
+
+// What the rows say about the calendar's day `number`, or none if that isn't in the season.
+pub spec fn day_at(sites: Survey, scope: Scope, number: Int) -> Day? {
+  opaque
+  date = Date.from_day_number(try time.DayNumber.of(number))
+  if not is_in_season(scope.season, scope.year, date) { return none }
+  day_in(sites.rows, sites.max_depth, scope.name, date)
+}
+
+// Whether the `count` days from the calendar's day `first` are all in the season, and of this kind.
+pub spec fn is_stretch(sites: Survey, scope: Scope, first: Int, count: Int, kind: Kind) -> Bool {
+  every number in first..first + count {
+    day_at(sites, scope, number) is some(day)
+      and (day is :wet or day is :missing and kind is :wet_or_missing)
+  }
+}
+
+// Rules 1 and 2, by the calendar and the rows alone.
+pub proof fn verdicts_follow_the_rows(
+  sites: Survey,
+  name: Str,
+  season: Season,
+  year: Year,
+  required: Required,
+) {
+  require names_site(sites.rows, name)
+
+  spec found = assess(sites.site(name), season, year, required)
+  spec scope = Scope { name, season, year }
+  claim (found.verdict is :met)
+    == any first: Int { is_stretch(sites, scope, first, required, :wet) }
+  claim (found.verdict is :failed)
+    == not any first: Int { is_stretch(sites, scope, first, required, :wet_or_missing) }
+
+  spec dates = found.dates
+  spec base = if dates.size > 0 { Int(dates[0].day_number()) } else { 0 }
+  prove every at in 0..dates.size { dates[at].day_number() == base + at }
+  prove every at in 0..dates.size {
+    Date.from_day_number(dates[at].day_number()) == dates[at]
+      and is_in_season(season, year, dates[at])
+  }
+
+  prove every at in 0..dates.size { day_at(sites, scope, base + at) == found.days[at] }
+  prove every number: Int {
+    if day_at(sites, scope, number) is some(day) {
+      0 <= number - base < dates.size and day == found.days[number - base]
+    }
+  }
+
+  prove every at in 0..=dates.size - required {
+    verdict.is_all_wet(found.days, at, at + required)
+      == is_stretch(sites, scope, base + at, required, :wet)
+  }
+
+  prove every at in 0..=dates.size - required {
+    verdict.has_no_dry(found.days, at, at + required)
+      == is_stretch(sites, scope, base + at, required, :wet_or_missing)
+  }
+
+  prove every first: Int, kind: Kind {
+    if is_stretch(sites, scope, first, required, kind) {
+      day_at(sites, scope, first) is not none
+        and day_at(sites, scope, first + required - 1) is not none
+        and 0 <= first - base <= dates.size - required
+    }
+  }
+
+  prove every first: Int {
+    if is_stretch(sites, scope, first, required, :wet) {
+      verdict.is_all_wet(found.days, first - base, first - base + required)
+    }
+  }
+
+  prove every first: Int {
+    if is_stretch(sites, scope, first, required, :wet_or_missing) {
+      verdict.has_no_dry(found.days, first - base, first - base + required)
+    }
+  }
+}
 
 // Whether every reading that `rows` has for this site and season is also in `others`.
 pub spec fn are_among(rows: [Row], others: [Row], name: Str, season: Season, year: Year) -> Bool {
