@@ -37,12 +37,16 @@ type Depth = F64 where it >= 0.0, "can't be negative, since depth is measured do
 
 type Failure = bad_log(Text) | read_failed(Text) | write_failed(Text)
 
-fn read_log(edit sites: Survey, log: cli.FileOrDash, missing_codes: [F64]) {
-  // Every row that the parser returns is filed, nothing else is, and no mistake is passed over.
-  claim before Survey.add(_, row) {
-    last well_log.Parser.add_line returned some(parsed) and identical(parsed, row)
-  }
+// No reading is made up: wherever a row is filed, it's the one that was just read from a log.
+claim before Survey.add(_, row) {
+  last well_log.Parser.add_line returned some(parsed) and identical(parsed, row)
+}
 
+// Only the report and the help go to standard output.
+claim never uses Stdout except [print_report, cli.read, cli.report]
+
+fn read_log(edit sites: Survey, log: cli.FileOrDash, missing_codes: [F64]) {
+  // Every row that the parser returns is filed, and no mistake is passed over.
   claim if succeeds {
     well_log.Parser.add_line never failed and well_log.Parser.finish returned _
   }
@@ -151,6 +155,7 @@ fn main() -> u8 {
       }
   }
 
+  claim print_report.calls.size <= 1
   claim if read_logs called { (result == 0) == (print_report returned _) }
 
   options = cli.read<Options>("hydroperiod", reject_repeats: true) catch e { return cli.report(e) }

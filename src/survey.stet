@@ -88,6 +88,7 @@ pub fn Survey.site(self, name: Str) -> read Site {
 
 // Lists the years to report for one site, in order. `chosen` is empty unless the user named some.
 pub fn Survey.years(self, name: Str, season: Season, chosen: [Year]) -> List<Year> {
+  require @sites.has(name)
   proved require names_site(@rows, name)
   claim every year: Year {
     result.has(year)
