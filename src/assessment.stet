@@ -54,9 +54,6 @@ pub fn logged_years(site: Site, season: Season) -> List<Year> {
   years = site.logged_dates().map(date => season.year_of(date))
   first = years.min() else return []
   last = years.max() else return []
-  prove every date: Date {
-    if site.has_row(date) { first <= season.year_of(date) <= last }
-  }
 
   listed = List.filled_by(last - first + 1, offset => Year(first + offset))
   prove every year: Year {

@@ -40,12 +40,6 @@ pub fn that_matter(days: [Day], required: Required) -> List<Run> {
   // Nobody is told that the answer is open without being shown where to look.
   claim not result.is_empty()
 
-  prove every first in 0..=days.size - required {
-    if has_no_dry(days, first, first + required) {
-      is_all_wet(filled(days, 0, days.size, -1), first, first + required)
-    }
-  }
-
   spec deciding = deciding_day(days, required, days.size)
   gaps = all_gaps(days)
   kept = gaps.filter(gap => matters(days, required, gap))
@@ -71,9 +65,10 @@ fn all_gaps(days: [Day]) -> List<Run> {
 
   var gaps = List<Run>(), start = 0
   for at, day in days {
-    invariant are_in_order(gaps) and every gap in gaps { gap.end < start }
+    // start..at is the gap so far, and it comes after all those that are listed.
     invariant 0 <= start <= at and every i in start..at { days[i] is :missing }
     invariant start == 0 or days[start - 1] is not :missing
+    invariant are_in_order(gaps) and every gap in gaps { gap.end < start }
 
     if day is :missing { continue }
     if start < at { gaps.push(Run { start, end: at }) }
@@ -134,6 +129,7 @@ fn earliest_start(days: [Day], required: Required, at: Size) -> Size {
 
   var start = at
   while start > 0 and days[start - 1] is not :dry and at - start + 1 < required {
+    // start..at could all be wet, and is still too short by itself.
     invariant start <= at and at - start < required and has_no_dry(days, start, at)
 
     start -= 1

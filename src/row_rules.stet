@@ -43,6 +43,7 @@ pub proof fn verdicts_follow_the_rows(
   claim (found.verdict is :failed)
     == not any first: Int { is_stretch(sites, scope, first, required, :wet_or_missing) }
 
+  // The season's list of days is the calendar from the day `base` on, so their runs are the same.
   spec dates = found.dates
   spec base = if dates.size > 0 { Int(dates[0].day_number()) } else { 0 }
   prove every at in 0..dates.size { dates[at].day_number() == base + at }
@@ -73,18 +74,6 @@ pub proof fn verdicts_follow_the_rows(
       day_at(sites, scope, first) is not none
         and day_at(sites, scope, first + required - 1) is not none
         and 0 <= first - base <= dates.size - required
-    }
-  }
-
-  prove every first: Int {
-    if is_stretch(sites, scope, first, required, :wet) {
-      verdict.is_all_wet(found.days, first - base, first - base + required)
-    }
-  }
-
-  prove every first: Int {
-    if is_stretch(sites, scope, first, required, :wet_or_missing) {
-      verdict.has_no_dry(found.days, first - base, first - base + required)
     }
   }
 }

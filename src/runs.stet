@@ -38,13 +38,13 @@ pub fn longest(days: [Day], kind: Kind) -> Run {
   for at, day in days {
     invariant 0 <= start <= at and is_unbroken(days, kind, start, at)
     invariant start == 0 or not belongs(days[start - 1], kind)
+
+    // No run so far is longer than `best`, and none that's as long starts earlier.
     invariant every first: Int, end: Int {
       if end <= at and is_unbroken(days, kind, first, end) {
         end - first <= best.size() and (end - first < best.size() or best.start <= first)
       }
     }
-
-    invariant best.size() > 0 or best.start == 0
 
     if not belongs(day, kind) {
       start = at + 1
