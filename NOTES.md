@@ -6,6 +6,7 @@
 - **Can a growing season cross New Year?** Here it can, and it belongs to the year in which it starts.
 - **Is there one season for every site and year?** Here there is, for each run of the command.
 - **Is a partly recorded day missing?** Here it isn't: it's judged on the readings that it has, even one. So a dry reading that turns up later for a day that was counted as saturated can overturn a "met".
+- **Should more of loggers' codes be refused?** Here only the nine below are. Any other, such as -9999.9 or -6999, is read as standing water unless `--missing` names it.
 
 ## Rules that must always hold
 1. A site is only told "met" when recorded saturated days alone make a long enough run, and then it always is.

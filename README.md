@@ -35,7 +35,8 @@ The longest possible run is the one that the site would have if every missing da
 
 Name any number of logs, or `-` for standard input. The exit code is 0 for a report, whatever its
 verdicts, 1 for a mistake in a log, 2 for a wrong option or a file that can't be read, and 3 if the
-report couldn't be written. A mistake in a log is given with its file and line, and nothing is reported.
+report couldn't be written, or 141 if its reader closed the pipe. A mistake in a log is given with its
+file and line, and nothing is reported.
 
 ## The logs
 
@@ -58,18 +59,47 @@ and any case. Other columns are ignored, and rows may come in any order.
 
 ## What's proved, and what's tested
 
-Proved for every input, from the point where a row has been read:
-- A season is "met" exactly when its recorded days hold a long enough run, and "failed" exactly when
-  no such run is possible. Filling in missing days never overturns either, and a season with no
-  missing day is never undetermined.
-- A season is judged on exactly its own dates, one day after another. Nothing recorded outside them
-  changes its verdict.
-- The gaps found for an undetermined season are exactly those with a day that could decide it.
-- The runs found are the longest that there are.
-- A reading is saturated exactly when its depth is within the limit. A day counts as the rule for
-  several readings says, whatever their order, and a reading changes no other day.
+These are proved for every input. They speak of runs that finish, so they don't rule out a crash or
+running out of memory.
 
-Only tested: reading the options and the logs, filing each row under its site, choosing the years,
-and the report's text, including the dates that it prints. Verdicts and gaps are also compared with
-a brute-force model for every season of up to seven days, and a script runs the built program on
-1.3 million rows.
+**Reading the logs**
+- No mistake is passed over. Once a line is found to be bad, or a log can't be read, nothing is
+  reported. Each CSV row after the header is either kept or refused, unless all its cells are blank.
+- A row's site, date and depth come from the columns with those names. A reading is missing only if
+  its cell is blank, `NA`, `NaN` or a `--missing` code, and no such code is ever taken for a depth.
+  Nor is any code in the program's own list.
+- Every row that's read is filed under its own site and date, and no other row is. A day counts as
+  the rule for several readings says, and is missing exactly when it has no reading.
+
+**The verdicts,** in terms of those rows and the calendar
+- A season is "met" exactly when it has enough days in a row recorded as saturated, and "failed"
+  exactly when it wouldn't even if every missing day had been wet. With no missing day, it's never
+  undetermined.
+- More rows for days that had no reading never overturn a "met" or a "failed".
+- The order of the rows changes no verdict. Nor do repeated rows, blank readings, other sites' rows
+  or rows outside the season.
+- The gaps found for an undetermined season are exactly those with a day that could decide it. There
+  is at least one, and they come whole, in order and once each.
+- The runs found are the longest that there are, and the earliest if several tie.
+
+**The report**
+- It has one section for each site and year, in order, and nothing else but its heading. The years
+  are those of `--year`, or else those from the site's first row to its last, which include every
+  season in which it has a row.
+- Once the options are accepted, the exit code is 0 exactly when the whole report was written.
+
+**Where the proofs stop.** These are only tested:
+- Reading the options, opening the files that they name, and splitting those into lines and cells.
+- That a good line is accepted, that a bad time of day or a stray quote is noticed, and that the
+  program's list of loggers' codes has all nine. The proofs would hold for a reader that refused
+  every line.
+- The text of the heading and of each section, including the verdict, counts and dates that it prints.
+- The messages, their line numbers, and which of the exit codes 1, 2 and 3 is given.
+
+The tests compare the whole report with a plain model that has its own calendar, on generated logs,
+for seasons of up to a year and those that touch February 29 or New Year. Verdicts and gaps are
+compared with brute force for every season of up to seven days. Twelve kinds of bad line are each
+tried among generated good ones. Scripts run the built program on 1.3 million rows, and with its
+output on a full disk.
+
+The limits on `--depth`, `--days`, `--year` and a row's date are checked at run time, as they're read.
