@@ -53,6 +53,7 @@ fn read_log(edit sites: Survey, log: cli.FileOrDash, missing_codes: [F64]) {
 
   claim identical(sites.max_depth, old sites.max_depth)
   claim before well_log.Parser.new(codes) { identical(codes, missing_codes) }
+  claim well_log.Parser.new.calls.size <= 1
   claim every row in old sites.rows {
     any kept in sites.rows { identical(kept, row) }
   }
@@ -156,7 +157,8 @@ fn main() -> u8 {
   }
 
   claim print_report.calls.size <= 1
-  claim if read_logs called { (result == 0) == (print_report returned _) }
+  claim cli.read<Options> failed _ or read_logs failed _ or print_report called
+  claim cli.read<Options> failed _ or (result == 0) == (print_report returned _)
 
   options = cli.read<Options>("hydroperiod", reject_repeats: true) catch e { return cli.report(e) }
   print_report(read_logs(options), options) catch failure {

@@ -77,6 +77,7 @@ pub fn Survey.names(self) -> List<Text> {
 }
 
 pub fn Survey.site(self, name: Str) -> read Site {
+  require @sites.has(name)
   proved require names_site(@rows, name)
   claim every date: Date { result.on(date) == day_in(@rows, @max_depth, name, date) }
   claim every date: Date {

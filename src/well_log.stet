@@ -101,7 +101,8 @@ pub fn Parser.add_line(edit self, line: [u8]) -> Row? {
       given == line and match outcome {
         :invalid(_) => false
         :need_input => result is none
-        :row => (result is none) == (old @columns is none or is_empty_row(@rows.row))
+        :row if is_empty_row(@rows.row) => result is none
+        :row => @columns is not none and (result is none) == (old @columns is none)
       }
     }
   }
