@@ -75,6 +75,18 @@ test "each usual code is a missing reading once it's named, and naming one lets 
   })
 }
 
+test "a less usual code doesn't decide a verdict either" with scenarios {
+  code = each("-9999.9", "-6999", "7999", "-999.25", "-32768", "65535")
+  log = "{header}A,2024-05-01,1\nA,2024-05-02,{code}\nA,2024-05-03,1\n"
+  with_tool(() => {
+    expect run_command("{three_days} -", input: log) == refusal(
+      1,
+      "standard input, line 3: {code} looks like a code for a missing reading: if so, pass --missing {code}",
+    )
+    expect verdicts("{three_days} --missing {code} -", log) == ["A, 2024: undetermined"]
+  })
+}
+
 // Lines that can't be read, in a log whose columns are site, date, depth and notes.
 table BadLine | text: Str            | message: Str {
   no_site     | " ,2024-05-02,1,"    | "the site's name is blank or has a control character"
