@@ -77,11 +77,17 @@ spec fn means(cell: Str, missing_codes: [F64], reading: Reading) -> Bool {
     :depth(depth) => cell.to_float() is some(number)
       and identical(number, depth)
       and (every code in missing_codes { code != depth })
-      and every code in usual_missing_codes { code != depth }
+      and could_be_measured(depth)
     :dry_well => cell.lower_ascii() == "dry"
     :missing => cell.lower_ascii() is "" | "na" | "nan"
       or cell.to_float() is some(number) and any code in missing_codes { code == number }
   }
+}
+
+// Even in millimeters, no shallow well has water seven meters above or below the ground. -999 could
+// be a pond's depth, but with or without a fraction it's far likelier to be a code.
+spec fn could_be_measured(depth: F64) -> Bool {
+  -6999.0 < depth <= -1000.0 or -999.0 < depth < 6999.0
 }
 
 // Takes a log a line at a time, so that its size doesn't matter.
