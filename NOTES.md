@@ -6,7 +6,7 @@
 - **Can a growing season cross New Year?** Here it can, and it belongs to the year in which it starts.
 - **Is there one season for every site and year?** Here there is, for each run of the command.
 - **Is a partly recorded day missing?** Here it isn't: it's judged on the readings that it has, even one. So a dry reading that turns up later for a day that was counted as saturated can overturn a "met".
-- **Should more of loggers' codes be refused?** Here only the nine below are. Any other, such as -9999.9 or -6999, is read as standing water unless `--missing` names it.
+- **Should small codes for no reading be refused too?** Here -99, -99.9 and 999 are depths unless `--missing` names them, since a log in centimeters or millimeters could mean them. So an unnamed -99 counts as standing water, and can make a "met". The alternative is to have the consultant give the range that the wells can measure.
 
 ## Rules that must always hold
 1. A site is only told "met" when recorded saturated days alone make a long enough run, and then it always is.
@@ -25,7 +25,7 @@
 - Outside leap years, a season that starts on 02-29 starts on March 1, and one that ends on it ends on February 28.
 - A season with fewer days than `--days` fails.
 - Of equally long runs, the earliest is shown. A gap is shown whole, as far as the season's edges, even if only some of its days matter.
-- The depths -999, -999.9, -999.99, ±9999, ±99999 and ±999999 are loggers' usual codes for no reading. They're refused unless `--missing` names them.
+- A depth of 6999 or more, above or below the ground, is taken for a logger's code for no reading, and so is -999 with or without a fraction. It's refused unless `--missing` names it, even if it's a true depth in millimeters.
 - A negative `--depth` is refused, and so are logs that have no rows between them.
 - A quoted cell is refused if it has a line break, as many commas as a row, and a date by itself between commas or line breaks. That's what two ditto marks (") make of the rows between them, which would otherwise be lost.
 - Blank lines, and rows of nothing but commas, are ignored.

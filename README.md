@@ -54,6 +54,8 @@ and any case. Other columns are ignored, and rows may come in any order.
 - `dry` means that the well had no water, and counts as not saturated. If a well is shallower than
   `--depth`, leave such a reading blank, since it settles nothing.
 - A blank depth, `NA` or `NaN` is a missing reading, just like a day with no row.
+- **Name your logger's code for no reading with `--missing`.** One that no shallow well could
+  measure, such as -9999, is refused until you do, but a small one such as -99 passes for a depth.
 - **With several readings in one day,** the day is saturated only if all of them are. Missing ones
   are left out, so a day is missing only when it has no reading at all.
 
@@ -67,7 +69,7 @@ running out of memory.
   reported. Each CSV row after the header is either kept or refused, unless all its cells are blank.
 - A row's site, date and depth come from the columns with those names. A reading is missing only if
   its cell is blank, `NA`, `NaN` or a `--missing` code, and no such code is ever taken for a depth.
-  Nor is any code in the program's own list.
+  Nor is -999, with or without a fraction, or any number from 6999 up or from -6999 down.
 - Every row that's read is filed under its own site and date, and no other row is. A day counts as
   the rule for several readings says, and is missing exactly when it has no reading.
 
@@ -90,9 +92,8 @@ running out of memory.
 
 **Where the proofs stop.** These are only tested:
 - Reading the options, opening the files that they name, and splitting those into lines and cells.
-- That a good line is accepted, that a bad time of day or a stray quote is noticed, and that the
-  program's list of loggers' codes has all nine. The proofs would hold for a reader that refused
-  every line.
+- That a good line is accepted, and that a bad time of day or a stray quote is noticed. The proofs
+  would hold for a reader that refused every line.
 - The text of the heading and of each section, including the verdict, counts and dates that it prints.
 - The messages, their line numbers, and which of the exit codes 1, 2 and 3 is given.
 

@@ -37,11 +37,6 @@ pub fn Problem.message(self) -> Text {
   }
 }
 
-// Loggers write these when they have no reading. Taken for depths, they'd make a gap wet or dry.
-const usual_missing_codes = [
-  -999.0, -999.9, -999.99, -9999.0, -99999.0, -999999.0, 9999.0, 99999.0, 999999.0,
-]
-
 data Columns { site: Size, date: Size, depth: Size, count: Size }
 
 spec fn is_empty_row(cells: [Text]) -> Bool {
@@ -222,6 +217,10 @@ fn read_depth(cell: Str, missing_codes: [F64]) -> Reading {
 
   number = cell.to_float() else fail Problem.bad_depth(cell)
   if missing_codes.any(code => code == number) { return :missing }
-  if usual_missing_codes.any(code => code == number) { fail Problem.undeclared_code(number) }
+  if looks_like_code(number) { fail Problem.undeclared_code(number) }
   :depth(number)
 }
+
+// Loggers write such numbers when they have no reading. Taken for depths, they'd make a gap wet or
+// dry.
+fn looks_like_code(number: F64) -> Bool { number.abs() >= 6999.0 or -1000.0 < number <= -999.0 }

@@ -42,6 +42,14 @@ test "a usual code for a missing reading is refused, but the depths near it aren
   expect row_of("A,2024-05-01,{each("-998", "-99", "999", "99.99")}").reading is :depth(_)
 }
 
+test "a log in millimeters is read, up to where the codes start" {
+  depth = each(-6998.9, -1000.0, -998.9, 0.0, 999.0, 1500.0, 6998.9)
+  expect row_of("A,2024-05-01,{depth}").reading == :depth(depth)
+
+  code = each("-3.4028235e38", "-6999", "-999.999", "6999", "9.96921e36")
+  expect row_of("A,2024-05-01,{code}") fails BadLog { line: 2, problem: :undeclared_code(_) }
+}
+
 test "a reading belongs to the date that's written, whatever its time" {
   clock = each(
     " 00:00",
