@@ -100,6 +100,14 @@ test "a row that a stray quote would swallow is never lost" {
     == `2: a quoted cell runs on into another row: look for a stray " or a ditto mark`
 }
 
+test "nor is one that has a mistake of its own" {
+  swallowed = each("A,5/2/2024,99,", "A,2024-05-02 24:00,99,", "A,,99,", "A,2024-05-02,99")
+  expect rows_of("site,date,depth,notes\nA,2024-05-02,1,\"\n{swallowed}\"") fails BadLog {
+    line: 2,
+    problem: :swallowed_row,
+  }
+}
+
 test "nor is one that the header would swallow" {
   expect rows_of("site,date,depth,\"\nA,2024-05-01,99,\"\nA,2024-05-02,1,") fails BadLog {
     line: 1,
