@@ -1,3 +1,4 @@
+import random
 import ./sketch { date }
 
 fn rows_of(text: Str) -> List<Row> {
@@ -118,4 +119,40 @@ test "nor is one that the header would swallow" {
 test "a note may still have commas, dates and several lines" {
   note = each("wet, cold, muddy,\nand windy", "visits:\n2024-05-01\n2024-05-08", "A,2024-05-01,1,x")
   expect rows_of("site,date,depth,notes\nA,2024-05-01,1,\"{note}\"").size == 1
+}
+
+table Flaw   | date: Str          | depth: Str | extra_cells: Int {
+  flawless   | "2024-05-02"       | "99"       | 0
+  us_date    | "5/2/2024"         | "99"       | 0
+  midnight   | "2024-05-02 24:00" | "99"       | 0
+  no_date    | ""                 | "dry"      | 0
+  bad_depth  | "2024-05-02"       | ">50"      | 0
+  cell_short | "2024-05-02"       | "99"       | -1
+  cell_more  | "2024-05-02"       | "99"       | 1
+}
+
+// Writes a row with `note` in the column notes. Only the column spare is ever left out or doubled.
+fn line_for(columns: [Str], flaw: Flaw, note: Str) -> Text {
+  var cells = List<Text>()
+  for column in columns {
+    match column {
+      "site" => cells.push("A")
+      "date" => cells.push(flaw.date)
+      "depth" => cells.push(flaw.depth)
+      "notes" => cells.push(note)
+      else => cells.grow_by(1 + flaw.extra_cells, "")
+    }
+  }
+
+  cells.join(",")
+}
+
+test "stray quotes never make a good row and any other into one" (seed: u64) {
+  var rng = random.new(seed), columns = ["site", "date", "depth", "notes", "spare"]
+  rng.shuffle(edit columns)
+  flaw = each(Flaw.all)
+  (first, second) = each((Flaw.flawless, flaw), (flaw, Flaw.flawless))
+  opening = line_for(columns, first, each(`"`, `"new`, `"wet, cold`))
+  closing = line_for(columns, second, each(`"`, `pipe 6"`))
+  expect rows_of("{columns.join(",")}\n{opening}\n{closing}") fails BadLog { .. }
 }
