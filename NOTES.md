@@ -7,6 +7,7 @@
 - **Is there one season for every site and year?** Here there is, for each run of the command.
 - **Is a partly recorded day missing?** Here it isn't: it's judged on the readings that it has, even one. So a dry reading that turns up later for a day that was counted as saturated can overturn a "met".
 - **Should small codes for no reading be refused too?** Here -99, -99.9 and 999 are depths unless `--missing` names them, since a log in centimeters or millimeters could mean them. So an unnamed -99 counts as standing water, and can make a "met". The alternative is to have the consultant give the range that the wells can measure.
+- **Should a note be allowed several lines?** Here it is, since spreadsheets write them. So stray quotes can only be told from a long note by what lies between them, and a line in there with no date and too few cells is taken for part of the note. The alternative is to refuse every line break in a cell.
 
 ## Rules that must always hold
 1. A site is only told "met" when recorded saturated days alone make a long enough run, and then it always is.
@@ -27,5 +28,5 @@
 - Of equally long runs, the earliest is shown. A gap is shown whole, as far as the season's edges, even if only some of its days matter.
 - A depth of 6999 or more, above or below the ground, is taken for a logger's code for no reading, and so is -999 with or without a fraction. It's refused unless `--missing` names it, even if it's a true depth in millimeters.
 - A negative `--depth` is refused, and so are logs that have no rows between them.
-- A quoted cell is refused if it has a line break, as many commas as a row, and a date by itself between commas or line breaks. That's what two ditto marks (") make of the rows between them, which would otherwise be lost.
+- A quoted cell with a line break is refused if two of its row's lines each have as many commas as a whole row, or if it has two commas and a date by itself between commas or line breaks. That's what two ditto marks (") make of the rows between them, which would otherwise be lost.
 - Blank lines, and rows of nothing but commas, are ignored.

@@ -142,17 +142,23 @@ pub fn Parser.finish(edit self) {
 fn Parser.read_cells(edit self) -> Row? {
   // A spreadsheet saves an empty row as commas.
   if @rows.row.all(cell => cell.is_blank()) { return none }
-  if @rows.row.any(cell => hides_a_row(cell, @rows.row.size)) { fail Problem.swallowed_row }
+  if hides_a_row(@rows.row) { fail Problem.swallowed_row }
   if @columns is some(columns) { return read_row(@rows.row, columns, @missing_codes) }
   @columns = read_header(@rows.row)
   none
 }
 
 // To CSV, all that lies between two ditto marks is one cell, and in a column that's ignored it
-// would vanish. Such a cell has a line break, a whole row's commas and a date by itself.
-fn hides_a_row(cell: Str, cell_count: Size) -> Bool {
-  cell.has('\n')
-    and cell.count(",") >= cell_count - 1
+// would vanish. The row in there may have a mistake, so its length or its date gives it away.
+fn hides_a_row(cells: [Text]) -> Bool {
+  if not cells.any(cell => cell.has('\n')) { return false }
+  full_lines = cells.join(",").lines().count(line => line.count(",") >= cells.size - 1)
+  full_lines > 1 or cells.any(cell => cell.has('\n') and holds_a_reading(cell))
+}
+
+// Whether `cell` has a date by itself, and enough commas for a site and a depth as well.
+fn holds_a_reading(cell: Str) -> Bool {
+  cell.count(",") >= 2
     and cell.replace("\n", ",").split(',').any(piece => read_date(unicode.trim(piece)) is not none)
 }
 
