@@ -37,6 +37,15 @@ test "a run can span logs, and sites are listed by name and then year" with scen
   })
 }
 
+test "a site's readings stay together when its name was typed another way" with scenarios {
+  twin = each("Ri\u{301}o Seco", "Río\u{a0}Seco", "Río Seco\u{200b}", "\u{feff}Río Seco")
+  wet = "Río Seco,2024-05-01,1\nRío Seco,2024-05-02,1\nRío Seco,2024-05-03,1\n"
+  with_tool(() => {
+    expect verdicts("{three_days} -", "{header}{wet}{twin},2024-05-02 18:00,99\n")
+      == ["Río Seco, 2024: failed"]
+  })
+}
+
 test "--year chooses the years, and no site is left out of one" with scenarios {
   with_tool(() => {
     log = "{header}A,2022-05-02,40\nA,2023-05-02,40\nB,2024-05-02,40\n"
