@@ -156,3 +156,33 @@ test "stray quotes never make a good row and any other into one" (seed: u64) {
   closing = line_for(columns, second, each(`"`, `pipe 6"`))
   expect rows_of("{columns.join(",")}\n{opening}\n{closing}") fails BadLog { .. }
 }
+
+// Each of these can be typed in two ways, which print the same.
+table Glyph     | plain: Str  | twin: Str {
+  accented      | "é"         | "e\u{301}"
+  two_accents   | "ệ"         | "e\u{302}\u{323}"
+  split_accent  | "ñ"         | "n\u{200b}\u{303}"
+  hangul        | "한"        | "\u{1112}\u{1161}\u{11ab}"
+  no_break      | " "         | "\u{a0}"
+  narrow        | " "         | "\u{202f}"
+  soft_hyphen   | ""          | "\u{ad}"
+  zero_width    | ""          | "\u{200b}"
+  word_joiner   | ""          | "\u{2060}"
+  order_mark    | ""          | "\u{feff}"
+  // These look different from all the others, and have to stay so.
+  small         | "e"         | "e"
+  capital       | "E"         | "E"
+  digit         | "2"         | "2"
+  superscript   | "²"         | "²"
+  persian_break | "ی\u{200c}" | "ی\u{200c}"
+}
+
+test "a site's name is what it prints as, however it was typed" (glyphs: List<(Glyph, Bool)>) {
+  typed = glyphs.map(((glyph, is_twin)) => if is_twin { glyph.twin } else { glyph.plain }).join("")
+  printed = glyphs.map(((glyph, _)) => glyph.plain).join("")
+  if printed.is_blank() {
+    expect row_of("{typed},2024-05-01,1") fails BadLog { line: 2, problem: :bad_site }
+  } else {
+    expect row_of("{typed},2024-05-01,1").site == printed.trim()
+  }
+}
