@@ -7,6 +7,7 @@
 - **Is there one season for every site and year?** Here there is, for each run of the command.
 - **Is a partly recorded day missing?** Here it isn't: it's judged on the readings that it has, even one. So a dry reading that turns up later for a day that was counted as saturated can overturn a "met".
 - **Should small codes for no reading be refused too?** Here -99, -99.9 and 999 are depths unless `--missing` names them, since a log in centimeters or millimeters could mean them. So an unnamed -99 counts as standing water, and can make a "met". The alternative is to have the consultant give the range that the wells can measure.
+- **Are "Marsh" and "marsh" one site?** Here they're two, and each is judged on its own rows. The alternative is to ignore case, or to refuse names that differ only in it.
 - **Should a note be allowed several lines?** Here it is, since spreadsheets write them. So stray quotes can only be told from a long note by what lies between them, and a line in there with no date and too few cells is taken for part of the note. The alternative is to refuse every line break in a cell.
 
 ## Rules that must always hold
@@ -19,7 +20,7 @@
 7. The order of the readings never changes a verdict.
 
 ## Other rules
-- Sites are listed by name, in byte order, and then by year. Names must match exactly, apart from spaces around them. Wells that share a name are one site.
+- Sites are listed by name, in byte order, and then by year. Wells that share a name are one site. Names must match exactly, apart from what can't be seen: spaces around them, the kind of space inside them, zero-width spaces, soft hyphens, and whether an accent was typed as a character of its own.
 - A reading belongs to the date that's written. Its time may be H:MM or H:MM:SS, and an offset may follow the seconds, but nothing is converted between time zones.
 - Dates must be in the years 0001 to 9998.
 - A season that crosses New Year is named like 2023-2024, and `--year 2023` chooses it. A row between two such seasons counts toward the next when the years are chosen.

@@ -94,6 +94,7 @@ running out of memory.
 - Reading the options, opening the files that they name, and splitting those into lines and cells.
 - That a good line is accepted, and that a bad time of day or a stray quote is noticed. The proofs
   would hold for a reader that refused every line.
+- Which spellings of a name count as one site.
 - The text of the heading and of each section, including the verdict, counts and dates that it prints.
 - The messages, their line numbers, and which of the exit codes 1, 2 and 3 is given.
 

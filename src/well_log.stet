@@ -59,7 +59,7 @@ spec fn is_only_column(cells: [Text], column: Int, name: Str) -> Bool {
 spec fn spells(cells: [Text], columns: Columns, missing_codes: [F64], row: Row) -> Bool {
   cells.size == columns.count
     and cells.get(columns.site) is some(name)
-    and row.site == unicode.trim(name)
+    and row.site == site_name(name)
     and cells.get(columns.date) is some(date)
     and unicode.trim(date).starts_with("{row.date}")
     and cells.get(columns.depth) is some(depth)
@@ -188,7 +188,7 @@ fn read_row(cells: [Text], columns: Columns, missing_codes: [F64]) -> Row {
 
   if cells.size != columns.count { fail Problem.wrong_cell_count(cells.size, columns.count) }
 
-  name = unicode.trim(cells[columns.site])
+  name = site_name(cells[columns.site])
   if name.is_empty() or name.chars.any(char => char.is_unsafe_to_print()) { fail Problem.bad_site }
 
   date = unicode.trim(cells[columns.date])
@@ -197,6 +197,21 @@ fn read_row(cells: [Text], columns: Columns, missing_codes: [F64]) -> Row {
     date: read_date(date) else fail Problem.bad_date(date),
     reading: read_depth(unicode.trim(cells[columns.depth]), missing_codes),
   }
+}
+
+// Gives one spelling to names that print the same, so that what nobody can see doesn't split a
+// site.
+fn site_name(cell: Str) -> Text {
+  if cell.is_ascii() { return unicode.trim(cell) }
+
+  var visible = ""
+  for char in cell.chars {
+    // These are the soft hyphen and the spaces that have no width.
+    if char is '\u{ad}' | '\u{200b}' | '\u{2060}' | '\u{feff}' { continue }
+    visible.push_char(if unicode.category(char) is :space_separator { ' ' } else { char })
+  }
+
+  unicode.nfc(unicode.trim(visible))
 }
 
 // A reading belongs to the date that's written, so a time and its offset are checked and dropped.

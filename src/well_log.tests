@@ -85,7 +85,7 @@ test "each other mistake is reported with its line" {
   expect complaint("{header}\nA,2024-05-01,30,5") == "3: the row has 4 cells, but the header has 3"
   expect complaint("{header}A,2024-05-01") == "2: the row has 2 cells, but the header has 3"
   expect complaint("{header}\"A,2024-05-01,1\nA,2024-05-02,1") == "2: a quote isn't closed"
-  expect complaint("{header}{each(" ", "A\u{1b}", "\"A\nB\"")},2024-05-01,1")
+  expect complaint("{header}{each(" ", "A\u{1b}", "é\tB", "\"A\nB\"")},2024-05-01,1")
     == "2: the site's name is blank or has a control character"
 }
 
