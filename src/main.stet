@@ -51,6 +51,11 @@ fn read_log(edit sites: Survey, log: cli.FileOrDash, missing_codes: [F64]) {
     well_log.Parser.add_line never failed and well_log.Parser.finish returned _
   }
 
+  // A log that could only be read in part doesn't pass for a shorter one.
+  claim if succeeds {
+    io.Reader.each_line returned _ and io.Reader.each_line never failed
+  }
+
   claim identical(sites.max_depth, old sites.max_depth)
   claim before well_log.Parser.new(codes) { identical(codes, missing_codes) }
   claim well_log.Parser.new.calls.size <= 1

@@ -162,6 +162,26 @@ test "a log that can't be used stops the run before anything is reported" with s
   })
 }
 
+test "a log that fails partway through isn't taken for a shorter one" with scenarios {
+  // The log takes several reads, and only its last row is dry.
+  wet = "A,2024-05-01,1\nA,2024-05-02,1\nA,2024-05-03,1\n"
+  with_tool(() => {
+    scenarios.write_file("log", "{header}{wet.repeat(4000)}A,2024-05-02,99\n")
+
+    // Each call on the disk fails in turn, until the log is read before the failure is due.
+    for good_calls in 0..100 {
+      scenarios.main_host().edit_disk(disk => disk.failing_calls = [good_calls])
+      ran = run_command("{three_days} log")
+      if ran != refusal(2, `"log": the system reported an error`) {
+        expect good_calls > 2 and ran.exit_code == 0 and ran.stdout.contains("\nA, 2024: failed\n")
+        return
+      }
+    }
+
+    panic("the log was never read")
+  })
+}
+
 test "criteria that make no sense are refused" with scenarios {
   with_tool(() => {
     expect run_command("--start 05-01 --end 05-03 --depth -30 --days 3 -") == refusal(
