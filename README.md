@@ -101,7 +101,8 @@ running out of memory.
 The tests compare the whole report with a plain model that has its own calendar, on generated logs,
 for seasons of up to a year and those that touch February 29 or New Year. Verdicts and gaps are
 compared with brute force for every season of up to seven days. Twelve kinds of bad line are each
-tried among generated good ones. Scripts run the built program on 1.3 million rows, and with its
+tried among generated good ones, and stray quotes are tried with the columns in any order. Each read
+of a log is made to fail in turn. Scripts run the built program on 1.3 million rows, and with its
 output on a full disk.
 
 The limits on `--depth`, `--days`, `--year` and a row's date are checked at run time, as they're read.
