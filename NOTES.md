@@ -10,7 +10,7 @@
 - **Must a log end with a line break?** Here it needn't, as in any CSV. So a log that was cut off inside its last depth, leaving 4 of 45, is read as it stands, and can make a "met". The alternative is to refuse a last line that has no ending.
 - **Does `dry` always count as not saturated?** Here it does, since the program doesn't know how deep a well is. So `dry` from a well that's shallower than `--depth` can make a "failed". The alternative is a column for the well's depth.
 - **Are "Marsh" and "marsh" one site?** Here they're two, and each is judged on its own rows. The alternative is to ignore case, or to refuse names that differ only in it.
-- **Should a note be allowed several lines?** Here it is, since spreadsheets write them. So stray quotes can only be told from a long note by what lies between them, and a line in there with no date and too few cells is taken for part of the note. The alternative is to refuse every line break in a cell.
+- **Should a note be allowed several lines?** Here it is, since spreadsheets write them. So stray quotes can only be told from a long note by what lies between them, and a line can still pass for part of the note if the joined lines have both a bad date and a cell too few. The alternative is to refuse every line break in a cell.
 
 ## Rules that must always hold
 1. A site is only told "met" when recorded saturated days alone make a long enough run, and then it always is.
