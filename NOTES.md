@@ -1,16 +1,7 @@
 # Notes
 
 ## Open questions about the spec
-- **Does water exactly at the depth limit count?** Here it does: with a limit of 30, a reading of 30 is saturated.
-- **Which gaps matter?** Here, those whose readings could change the verdict. A gap is left out if the verdict would be the same whatever it held, however the other gaps turned out.
-- **Can a growing season cross New Year?** Here it can, and it belongs to the year in which it starts.
-- **Is there one season for every site and year?** Here there is, for each run of the command.
-- **Is a partly recorded day missing?** Here it isn't: it's judged on the readings that it has, even one. So a dry reading that turns up later for a day that was counted as saturated can overturn a "met". The alternative is to call a day missing if it has a blank reading and no dry one.
-- **Should small codes for no reading be refused too?** Here -99, -99.9 and 999 are depths unless `--missing` names them, since a log in centimeters or millimeters could mean them. So an unnamed -99 counts as standing water, and can make a "met". The alternative is to have the consultant give the range that the wells can measure.
-- **Must a log end with a line break?** Here it needn't, as in any CSV. So a log that was cut off inside its last depth, leaving 4 of 45, is read as it stands, and can make a "met". The alternative is to refuse a last line that has no ending.
-- **Does `dry` always count as not saturated?** Here it does, since the program doesn't know how deep a well is. So `dry` from a well that's shallower than `--depth` can make a "failed". The alternative is a column for the well's depth.
-- **Are "Marsh" and "marsh" one site?** Here they're two, and each is judged on its own rows. The alternative is to ignore case, or to refuse names that differ only in it.
-- **Should a note be allowed several lines?** Here it is, since spreadsheets write them. So stray quotes can only be told from a long note by what lies between them, and a line can still pass for part of the note if the joined lines have both a bad date and a cell too few. The alternative is to refuse every line break in a cell.
+- **Should the table protect a spreadsheet from a site's name?** Here it doesn't, since a name is only to be quoted for a comma or a quote. So a spreadsheet may take a name such as `=A1` for a formula, or `3-1` for a date. The alternative is to put an apostrophe before such names, which other readers of the CSV would see.
 
 ## Rules that must always hold
 1. A site is only told "met" when recorded saturated days alone make a long enough run, and then it always is.
@@ -20,12 +11,25 @@
 5. Days outside the growing season never lengthen a run.
 6. A day with no reading is never taken for wet or dry, and a line that can't be read is never skipped.
 7. The order of the readings never changes a verdict.
+8. A site is met overall exactly when recorded days alone meet enough years, and failed overall exactly when it would fall short even if every missing day of every chosen year had been wet.
+9. Readings found later, for missing days or whole missing years, never overturn an overall "met" or "failed".
+10. The table and the report never disagree.
 
 ## Other rules
+- Water exactly at the depth limit counts: with a limit of 30, a reading of 30 is saturated.
+- A gap matters if its readings could change the year's verdict. It's left out if the verdict would be the same whatever it held, however the other gaps turned out.
+- A growing season can cross New Year, and belongs to the year in which it starts.
+- Each run of the command has one season, for every site and year.
+- A partly recorded day isn't missing: it's judged on the readings that it has, even one. So a dry reading that turns up later for a day that was counted as saturated can overturn a "met".
+- Small codes for no reading, such as -99, -99.9 and 999, are depths unless `--missing` names them.
+- A log needn't end with a line break, so one that was cut off inside its last depth is read as it stands.
+- `dry` always counts as not saturated, however shallow the well is.
+- "Marsh" and "marsh" are two sites, and each is judged on its own rows.
+- A note may take several lines. So a line between stray quotes can pass for part of one, if the joined lines have both a bad date and a cell too few.
 - Sites are listed by name, in byte order, and then by year. Wells that share a name are one site. Names must match exactly, apart from what can't be seen: spaces around them, the kind of space inside them, zero-width spaces, soft hyphens, and whether an accent was typed as a character of its own.
 - A reading belongs to the date that's written. Its time may be H:MM or H:MM:SS, and an offset may follow the seconds, but nothing is converted between time zones.
 - Dates must be in the years 0001 to 9998.
-- A season that crosses New Year is named like 2023-2024, and `--year 2023` chooses it. A row between two such seasons counts toward the next when the years are chosen.
+- A season that crosses New Year is named like 2023-2024, in the report and the table. It counts as one year, and `--year 2023` chooses it. A row between two such seasons counts toward the next when the years are chosen.
 - Outside leap years, a season that starts on 02-29 starts on March 1, and one that ends on it ends on February 28.
 - A season with fewer days than `--days` fails.
 - Of equally long runs, the earliest is shown. A gap is shown whole, as far as the season's edges, even if only some of its days matter.
@@ -34,3 +38,8 @@
 - A quoted cell with a line break is refused if two of its row's lines each have as many commas as a whole row, or if it has two commas and a date by itself between commas or line breaks. That's what two ditto marks (") make of the rows between them, which would otherwise be lost.
 - A row of more than 1 MiB is refused.
 - Blank lines, and rows of nothing but commas, are ignored.
+- `--year` takes a year or a range such as `2015..2024`, whose ends are both included and may be equal. Each end is from 0 to 9998, and a range that runs backward is refused. A year that's named twice counts once.
+- `--years-met K` is refused without `--year`, or unless K is from 1 to the number of chosen years. Options are refused before any log is read.
+- An undetermined site lists every undetermined year, with the fewest missing days that would have to have been wet for it to be met. The smallest number comes first, and then the earlier year.
+- Counts of years are written without commas, as in "1000 of 2000 years".
+- Without `--year`, the table has every year from the earliest to the latest that the report would give for any site, and judges every site in all of them.
