@@ -59,6 +59,15 @@ and any case. Other columns are ignored, and rows may come in any order.
 - **With several readings in one day,** the day is saturated only if all of them are. Missing ones
   are left out, so a day is missing only when it has no reading at all.
 
+Three mistakes in a log aren't noticed, and each can give a wrong verdict:
+- **A log that's cut off inside its last depth** is read as it stands, so 45 may become 4 and make a
+  "met". Check the last line of a log whose download or copy was interrupted.
+- **Names that differ only in case,** such as `Marsh` and `marsh`, are two sites, and each is judged
+  without the other's rows. Look for such twins in the report.
+- **Stray quotes can still hide a line.** To CSV, all that lies between two ditto marks (`"`) is one
+  cell, just like a note of several lines. Such a log is usually refused, but if the joined lines
+  have both a bad date and a cell too few, one can pass for part of a note, and its reading is lost.
+
 ## What's proved, and what's tested
 
 These are proved for every input. They speak of runs that finish, so they don't rule out a crash or
