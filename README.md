@@ -30,7 +30,7 @@ The longest possible run is the one that the site would have if every missing da
 | `--start MM-DD`, `--end MM-DD` | The growing season's first and last days. It may cross New Year. |
 | `--depth DEPTH` | Water at this depth or nearer the surface is saturated. Use the logs' unit. |
 | `--days N` | How many saturated days in a row are required. |
-| `--year YEAR` | Optional, and can be repeated. Report on this year for every site. Without it, each site gets every year from its first row to its last. |
+| `--year YEAR` | Optional, and can be repeated. Report on this year for every site, or on a range such as `2015..2024`, with both ends included. A year that's named twice counts once. Without it, each site gets every year from its first row to its last. |
 | `--missing CODE` | Optional, and can be repeated. A number that stands for a missing reading, such as -9999. |
 
 Name any number of logs, or `-` for standard input. The exit code is 0 for a report, whatever its

@@ -1,7 +1,7 @@
 // Applies the consultant's criteria to one site, a year at a time.
 import time { Date }
 import ./runs { Day }
-import ./season { Season, Year, is_in_season }
+import ./season { Season, Year, YearRange, is_in_season }
 import ./site { Site }
 import ./verdict { Required, Verdict, could_have_wet_run, has_wet_run }
 
@@ -54,11 +54,5 @@ pub fn logged_years(site: Site, season: Season) -> List<Year> {
   years = site.logged_dates().map(date => season.year_of(date))
   first = years.min() else return []
   last = years.max() else return []
-
-  listed = List.filled_by(last - first + 1, offset => Year(first + offset))
-  prove every year: Year {
-    if first <= year <= last { listed[year - first] == year }
-  }
-
-  listed
+  YearRange { first, last }.years()
 }

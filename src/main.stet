@@ -3,7 +3,7 @@ import cli
 import io
 import system
 import ./report
-import ./season { MonthDay, Season, Year }
+import ./season { MonthDay, Season, YearRange, years_in }
 import ./survey { Survey }
 import ./verdict { Required }
 import ./well_log { BadLog }
@@ -11,13 +11,13 @@ import ./well_log { BadLog }
 // Reports whether each wetland site stayed saturated for long enough in each year. A log is a CSV
 // file with the columns site, date and depth, where depth is measured down from the ground.
 data Options {
-  logs: Logs,          // the well logs, or - for standard input
-  start: MonthDay,     // the first day of the growing season
-  end: MonthDay,       // its last day, which may be in the next year
-  depth: Depth,        // the deepest water that counts as saturated, in the logs' unit
-  days: Required,      // how many saturated days in a row are required
-  years: List<Year>,   // report only this year, even for a site with no readings in it
-  missing: List<F64>,  // a number that the logs use for a missing reading, such as -9999
+  logs: Logs,              // the well logs, or - for standard input
+  start: MonthDay,         // the first day of the growing season
+  end: MonthDay,           // its last day, which may be in the next year
+  depth: Depth,            // the deepest water that counts as saturated, in the logs' unit
+  days: Required,          // how many saturated days in a row are required
+  years: List<YearRange>,  // report only this year, or a range such as 2015..2024, for every site
+  missing: List<F64>,      // a number that the logs use for a missing reading, such as -9999
 }
 
 Options is cli.Cli {
@@ -131,16 +131,17 @@ fn print_report(sites: Survey, options: Options) {
     io.printed()
       == report.heading(season, options.depth, options.days).bytes
         + sites.names().flat_map(name => {
-          report.site_sections(sites, name, season, options.years, options.days).bytes
+          report.site_sections(sites, name, season, years_in(options.years), options.days).bytes
         })
   }
 
   growing = Season { start: options.start, end: options.end }
+  chosen = years_in(options.years)
   names = sites.names()
   io.with_stdout(print => {
     print(report.heading(growing, options.depth, options.days))
     for name in names {
-      print(report.site_sections(sites, name, growing, options.years, options.days))
+      print(report.site_sections(sites, name, growing, chosen, options.days))
     }
   }) catch e {
     fail Failure.write_failed("the report is incomplete: {e.text()}")

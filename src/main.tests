@@ -54,6 +54,26 @@ test "--year chooses the years, and no site is left out of one" with scenarios {
   })
 }
 
+test "--year takes ranges, and a year that's named twice counts once" with scenarios {
+  with_tool(() => {
+    log = "{header}A,2021-05-02,40\nA,2022-05-02,40\n"
+    expect verdicts("{three_days} --year 2022 --year 2019..2020 --year 2020..2020 -", log)
+      == ["A, 2019: undetermined", "A, 2020: undetermined", "A, 2022: failed"]
+  })
+}
+
+test "a range that's malformed, runs backward or leaves the calendar is refused" with scenarios {
+  malformed = ["2022..", "..2024", "..", "2022...2024", "2022..=2024", "2022-2024", "1..2..3", "x"]
+  with_tool(() => {
+    for range in malformed[..] + ["2024..2022", "9999", "2024..9999", "-1", "-1..2024"] {
+      expect run_command("{three_days} --year {range} -") == refusal(
+        2,
+        "--year must be a year from 0 to 9998, or a range from one to a later one, such as 2015..2024 (see --help)",
+      )
+    }
+  })
+}
+
 test "a logger's code for a missing reading is never taken for a depth" with scenarios {
   with_tool(() => {
     log = "{header}A,2024-05-01,1\nA,2024-05-02,-9999.00\nA,2024-05-03,777\n"
