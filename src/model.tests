@@ -58,6 +58,13 @@ pub fn deciding_gaps(letters: Str, required: Int) -> List<(Int, Int)> {
   found
 }
 
+// Tries every way that the missing days could have gone, and keeps the driest that makes a run.
+pub fn fewest_wet_days(letters: Str, required: Int) -> Int {
+  successes = every_filling(letters, ["W", "."]).filter(one => one.contains("W".repeat(required)))
+  fewest = successes.map(one => one.count("W")).min() else panic("the season could have been met")
+  fewest - letters.count("W")
+}
+
 fn period(dates: [Int]) -> Text {
   if dates.size == 0 { return "none" }
   if dates.size == 1 { return "{date_text(dates[0])} (1 day)" }
