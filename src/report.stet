@@ -29,21 +29,20 @@ pub fn site_sections(
 ) -> Text {
   proved require names_site(sites.rows, name)
   claim result.bytes == sites.years(name, season, chosen).flat_map(year => {
-    section(name, season, year, assess(sites.site(name), season, year, required)).bytes
+    section(name, season, assess(sites.site(name), season, year, required)).bytes
   })
 
   record = sites.site(name)
   var text = ""
   for year in sites.years(name, season, chosen) {
-    text += section(name, season, year, assess(record, season, year, required))
+    text += section(name, season, assess(record, season, year, required))
   }
 
   text
 }
 
-fn section(name: Str, season: Season, year: Year, found: Assessment) -> Text {
-  years = if season.crosses_new_year() { "{year}-{year + 1}" } else { "{year}" }
-  var text = "\n{name}, {years}: {found.verdict.name}\n"
+fn section(name: Str, season: Season, found: Assessment) -> Text {
+  var text = "\n{name}, {season.name(found.year)}: {found.verdict.name}\n"
   text += line("Season", span(found.dates, Run { start: 0, end: found.dates.size }))
   text += line("Days", tally(found))
   text += line("Longest recorded run", span(found.dates, runs.longest(found.days, :wet)))

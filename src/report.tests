@@ -2,7 +2,7 @@ import ./sketch { between, site_from }
 
 fn ten_days_of_may(letters: Str) -> Text {
   may = between("05-01", "05-10")
-  section("Marsh", may, 2024, assessment.assess(site_from("2024-05-01", letters), may, 2024, 4))
+  section("Marsh", may, assessment.assess(site_from("2024-05-01", letters), may, 2024, 4))
 }
 
 test "a site that meets the test is shown with its run" {
@@ -44,7 +44,7 @@ test "an undetermined site is shown with only the gaps that matter" {
 test "a season that crosses New Year is named by both years" {
   winter = between("12-31", "01-01")
   found = assessment.assess(site_from("2023-12-31", "WW"), winter, 2023, 2)
-  expect section("Pool", winter, 2023, found).starts_with("\nPool, 2023-2024: met\n")
+  expect section("Pool", winter, found).starts_with("\nPool, 2023-2024: met\n")
 }
 
 test "the heading states the criteria" {

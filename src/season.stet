@@ -71,6 +71,11 @@ pub data Season { start: MonthDay, end: MonthDay }
 
 pub fn Season.crosses_new_year(self) -> Bool { (@end.month, @end.day) < (@start.month, @start.day) }
 
+// A season that crosses New Year is named by both of its years, as in 2023-2024.
+pub fn Season.name(self, year: Year) -> Text {
+  if @crosses_new_year() { "{year}-{year + 1}" } else { "{year}" }
+}
+
 // Whether `date` is in the season that starts in `year`. Days are compared as the numbers MMDD.
 pub spec fn is_in_season(season: Season, year: Int, date: Date) -> Bool {
   start = season.start.month * 100 + season.start.day

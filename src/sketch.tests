@@ -1,7 +1,8 @@
 // Helpers that the tests share.
 import time { Date }
+import ./assessment { Assessment }
 import ./runs { Day }
-import ./season { MonthDay, Season }
+import ./season { MonthDay, Season, Year }
 import ./site { Site }
 
 // Reads a season that's drawn with a letter for each day: W for wet, . for dry and ? for missing.
@@ -31,4 +32,12 @@ pub fn site_from(first: Str, letters: Str) -> Site {
   }
 
   drawn
+}
+
+// Assesses a sketch for each year from `first` on. The season is May 1 and 2, and needs both wet.
+pub fn years_from(first: Year, sketches: [Str]) -> List<Assessment> {
+  List.filled_by(sketches.size, offset => {
+    drawn = site_from("{first + offset}-05-01", sketches[offset])
+    assessment.assess(drawn, between("05-01", "05-02"), Year(first + offset), 2)
+  })
 }
