@@ -31,12 +31,28 @@ The longest possible run is the one that the site would have if every missing da
 | `--depth DEPTH` | Water at this depth or nearer the surface is saturated. Use the logs' unit. |
 | `--days N` | How many saturated days in a row are required. |
 | `--year YEAR` | Optional, and can be repeated. Report on this year for every site, or on a range such as `2015..2024`, with both ends included. A year that's named twice counts once. Without it, each site gets every year from its first row to its last. |
+| `--years-met K` | Optional, and needs `--year`. Also judge each site overall: it must meet K of the chosen years, which needn't be consecutive. |
 | `--missing CODE` | Optional, and can be repeated. A number that stands for a missing reading, such as -9999. |
 
 Name any number of logs, or `-` for standard input. The exit code is 0 for a report, whatever its
 verdicts, 1 for a mistake in a log, 2 for a wrong option or a file that can't be read, and 3 if the
 report couldn't be written, or 141 if its reader closed the pipe. A mistake in a log is given with its
 file and line, and nothing is reported.
+
+## Several years
+
+With `--year 2020..2024 --years-met 3`, each site's years are followed by an overall verdict. It's met
+if at least three years are met, failed if the met and undetermined years together are fewer than
+three, and otherwise undetermined. A year with no rows has every day missing, and isn't taken for dry.
+
+    Oak Rise, overall: undetermined
+      Years                 2 met, 1 failed, 2 undetermined
+      Still needed          1 year
+      Year that matters     2023 (needs 1 missing day wet)
+      Year that matters     2021 (needs 4 missing days wet)
+
+Each undetermined year is listed with the fewest of its missing days that would have to have been wet
+for it to be met, so the first is the nearest to being met. Its gaps are in its own section.
 
 ## The logs
 

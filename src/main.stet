@@ -2,6 +2,7 @@
 import cli
 import io
 import system
+import ./overall { YearsMet }
 import ./report
 import ./season { MonthDay, Season, YearRange, years_in }
 import ./survey { Survey }
@@ -17,8 +18,12 @@ data Options {
   depth: Depth,            // the deepest water that counts as saturated, in the logs' unit
   days: Required,          // how many saturated days in a row are required
   years: List<YearRange>,  // report only this year, or a range such as 2015..2024, for every site
+  years_met: YearsMet?,    // also judge each site overall: it must meet this many of those years
   missing: List<F64>,      // a number that the logs use for a missing reading, such as -9999
 }
+  where years_met is none or not years.is_empty(), "--years-met needs --year to choose the years",
+    (years_met else 0) <= years_in(years).size,
+    "--years-met can't be more than the number of years that --year chooses"
 
 Options is cli.Cli {
   logs as "LOG",
@@ -27,6 +32,7 @@ Options is cli.Cli {
   depth as "--depth DEPTH",
   days as "--days N",
   years as "--year YEAR",
+  years_met as "--years-met K",
   missing as "--missing CODE"
 }
 
@@ -129,9 +135,22 @@ fn print_report(sites: Survey, options: Options) {
   spec season = Season { start: options.start, end: options.end }
   claim if succeeds {
     io.printed()
-      == report.heading(season, options.depth, options.days).bytes
+      == report.heading(
+        season,
+        options.depth,
+        options.days,
+        years_in(options.years),
+        options.years_met,
+      ).bytes
         + sites.names().flat_map(name => {
-          report.site_sections(sites, name, season, years_in(options.years), options.days).bytes
+          report.site_sections(
+            sites,
+            name,
+            season,
+            years_in(options.years),
+            options.days,
+            options.years_met,
+          ).bytes
         })
   }
 
@@ -139,9 +158,9 @@ fn print_report(sites: Survey, options: Options) {
   chosen = years_in(options.years)
   names = sites.names()
   io.with_stdout(print => {
-    print(report.heading(growing, options.depth, options.days))
+    print(report.heading(growing, options.depth, options.days, chosen, options.years_met))
     for name in names {
-      print(report.site_sections(sites, name, growing, chosen, options.days))
+      print(report.site_sections(sites, name, growing, chosen, options.days, options.years_met))
     }
   }) catch e {
     fail Failure.write_failed("the report is incomplete: {e.text()}")

@@ -4,7 +4,14 @@
 // A date is the number YYYYMMDD, and a day of the year is MMDD. A row's letter is W for a wet
 // reading, . for a dry one and ? for a missing one.
 pub data Entry { site: Text, date: Int, cell: Text, letter: Text }
-pub data Criteria { start: Int, end: Int, required: Int, years: List<Int> = [] }
+
+pub data Criteria {
+  start: Int,
+  end: Int,
+  required: Int,
+  years: List<Int> = [],
+  years_met: Int? = none,
+}
 
 pub fn next_date(date: Int) -> Int {
   (year, month, day) = (date / 10000, date / 100 % 100, date % 100)
@@ -78,26 +85,31 @@ fn longest_period(letters: Str, dates: [Int]) -> Text {
   period(dates[start..start + run.size])
 }
 
-fn section(site: Str, entries: [Entry], criteria: Criteria, year: Int) -> Text {
-  dates = criteria.dates(year)
-  letters = dates
+fn letters_of(entries: [Entry], dates: [Int]) -> Text {
+  dates
     .map(date => {
       seen = entries.filter(entry => entry.date == date).map(entry => entry.letter).join("")
       if seen.contains(".") { "." } else if seen.contains("W") { "W" } else { "?" }
     })
     .join("")
+}
 
+fn verdict_of(letters: Str, required: Int) -> Str {
+  run = "W".repeat(required)
+  if letters.contains(run) { return "met" }
+  if letters.replace("?", "W").contains(run) { "undetermined" } else { "failed" }
+}
+
+fn Criteria.year_text(self, year: Int) -> Text {
+  if @end < @start { "{year}-{year + 1}" } else { "{year}" }
+}
+
+fn section(site: Str, entries: [Entry], criteria: Criteria, year: Int) -> Text {
+  dates = criteria.dates(year)
+  letters = letters_of(entries, dates)
   hopeful = letters.replace("?", "W")
-  run = "W".repeat(criteria.required)
-  verdict = if letters.contains(run) {
-    "met"
-  } else if hopeful.contains(run) {
-    "undetermined"
-  } else {
-    "failed"
-  }
-
-  years = if criteria.end < criteria.start { "{year}-{year + 1}" } else { "{year}" }
+  verdict = verdict_of(letters, criteria.required)
+  years = criteria.year_text(year)
   (wet, dry, missing) = (letters.count("W"), letters.count("."), letters.count("?"))
 
   var text = "\n{site}, {years}: {verdict}\n"
@@ -114,6 +126,41 @@ fn section(site: Str, entries: [Entry], criteria: Criteria, year: Int) -> Text {
   }
 
   text
+}
+
+fn overall_of(verdicts: [Str], years_met: Int) -> Str {
+  if verdicts.count(one => one == "met") >= years_met { return "met" }
+  if verdicts.count(one => one != "failed") < years_met { "failed" } else { "undetermined" }
+}
+
+fn overall_section(site: Str, entries: [Entry], criteria: Criteria, years_met: Int) -> Text {
+  years = years_of(entries, criteria)
+  seasons = years.map(year => letters_of(entries, criteria.dates(year)))
+  verdicts = seasons.map(letters => verdict_of(letters, criteria.required))
+  met = verdicts.count(one => one == "met")
+  failed = verdicts.count(one => one == "failed")
+  answer = overall_of(verdicts, years_met)
+
+  var text = "\n{site}, overall: {answer}\n"
+  text += "  Years                 {met} met, {failed} failed, {years.size - met - failed} undetermined\n"
+  if answer != "undetermined" { return text }
+
+  text += "  Still needed          {counted(years_met - met, "year")}\n"
+  for days in 1..=criteria.required {
+    for at, year in years {
+      if verdicts[at] == "undetermined"
+          and fewest_wet_days(seasons[at], criteria.required) == days {
+        needs = counted(days, "missing day")
+        text += "  Year that matters     {criteria.year_text(year)} (needs {needs} wet)\n"
+      }
+    }
+  }
+
+  text
+}
+
+fn counted(count: Int, noun: Str) -> Text {
+  if count == 1 { "1 {noun}" } else { "{count} {noun}s" }
 }
 
 fn years_of(entries: [Entry], criteria: Criteria) -> List<Int> {
@@ -134,9 +181,14 @@ pub fn expected_report(entries: [Entry], criteria: Criteria) -> Text {
   var text = "Growing season: {day_text(criteria.start)} to {day_text(criteria.end)}\n"
   text += "Saturated: depth to water of 30 or less, in every reading of the day\n"
   text += "Required: {criteria.required} saturated {days}\n"
+  if criteria.years_met is some(wanted) {
+    text += "Overall: met in at least {wanted} of {counted(Set.of(criteria.years).size, "year")}\n"
+  }
+
   for site in Set.of(entries.map(entry => entry.site)).keys().sorted() {
     own = entries.filter(entry => entry.site == site)
     for year in years_of(own, criteria) { text += section(site, own, criteria, year) }
+    if criteria.years_met is some(wanted) { text += overall_section(site, own, criteria, wanted) }
   }
 
   text

@@ -1,41 +1,67 @@
 // Words the verdicts, with the dates behind them.
 import time { Date }
-import ./assessment { Assessment, assess }
+import ./assessment { Assessment, assess, assess_years }
 import ./gaps
+import ./overall { YearsMet }
 import ./runs { Run }
 import ./season { Season, Year }
 import ./survey { Survey, names_site }
-import ./verdict { Required }
+import ./verdict { Required, Verdict }
 
 const label_width = 22
 
 // States the criteria, so that a saved report can be read without its command line.
-pub fn heading(season: Season, max_depth: F64, required: Required) -> Text {
-  """
+pub fn heading(
+  season: Season,
+  max_depth: F64,
+  required: Required,
+  chosen: [Year] = [],
+  years_met: YearsMet? = none,
+) -> Text {
+  criteria = """
     Growing season: {season.start} to {season.end}
     Saturated: depth to water of {max_depth} or less, in every reading of the day
     Required: {required.with_noun("saturated day", "saturated days in a row")}
 
     """
+
+  wanted = years_met else return criteria
+  "{criteria}Overall: met in at least {wanted} of {count_of_years(chosen.size)}\n"
 }
 
-// Words each of one site's years.
+// Words each of one site's years, and then its overall verdict if that was asked for.
 pub fn site_sections(
   sites: Survey,
   name: Str,
   season: Season,
   chosen: [Year],
   required: Required,
+  years_met: YearsMet?,
 ) -> Text {
   proved require names_site(sites.rows, name)
-  claim result.bytes == sites.years(name, season, chosen).flat_map(year => {
-    section(name, season, assess(sites.site(name), season, year, required)).bytes
-  })
+  claim result.bytes
+    == sites.years(name, season, chosen).flat_map(year => {
+      section(name, season, assess(sites.site(name), season, year, required)).bytes
+    })
+      + if years_met is some(wanted) {
+        overall_section(
+          name,
+          season,
+          assess_years(sites.site(name), season, chosen, required),
+          wanted,
+        ).bytes
+      } else {
+        []
+      }
 
   record = sites.site(name)
   var text = ""
   for year in sites.years(name, season, chosen) {
     text += section(name, season, assess(record, season, year, required))
+  }
+
+  if years_met is some(wanted) {
+    text += overall_section(name, season, assess_years(record, season, chosen, required), wanted)
   }
 
   text
@@ -60,6 +86,27 @@ fn section(name: Str, season: Season, found: Assessment) -> Text {
   }
 
   text
+}
+
+fn overall_section(name: Str, season: Season, years: [Assessment], years_met: YearsMet) -> Text {
+  answer = overall.judge(years, years_met)
+  counts = Verdict.all.map(kind => "{overall.count(years, kind)} {kind.name}")
+  var text = "\n{name}, overall: {answer.name}\n"
+  text += line("Years", counts.join(", "))
+  if answer is not :undetermined { return text }
+
+  text += line("Still needed", count_of_years(years_met - overall.count(years, :met)))
+  for open in overall.years_that_matter(years) {
+    days = open.days_needed.with_noun("missing day")
+    text += line("Year that matters", "{season.name(open.year)} (needs {days} wet)")
+  }
+
+  text
+}
+
+// Unlike `with_noun`, this puts no comma in a large number.
+fn count_of_years(count: Int) -> Text {
+  if count == 1 { "1 year" } else { "{count} years" }
 }
 
 fn line(label: Str, value: Str) -> Text { "  {label.pad_end(label_width)}{value}\n" }

@@ -47,6 +47,13 @@ test "a season that crosses New Year is named by both years" {
   expect section("Pool", winter, found).starts_with("\nPool, 2023-2024: met\n")
 }
 
+test "the heading says how many of the years must be met" {
+  spring = between("04-15", "06-15")
+  expect heading(spring, 30.0, 14, [2024], 1)
+    .ends_with("row\nOverall: met in at least 1 of 1 year\n")
+  expect heading(spring, 30.0, 14, [2020, 2024], 1).ends_with(" at least 1 of 2 years\n")
+}
+
 test "the heading states the criteria" {
   expect heading(between("04-15", "10-15"), 30.48, 14) == """
     Growing season: 04-15 to 10-15
