@@ -32,6 +32,7 @@ The longest possible run is the one that the site would have if every missing da
 | `--days N` | How many saturated days in a row are required. |
 | `--year YEAR` | Optional, and can be repeated. Report on this year for every site, or on a range such as `2015..2024`, with both ends included. A year that's named twice counts once. Without it, each site gets every year from its first row to its last. |
 | `--years-met K` | Optional, and needs `--year`. Also judge each site overall: it must meet K of the chosen years, which needn't be consecutive. |
+| `--table` | Optional. Print CSV in place of the report, with a row for each site. |
 | `--missing CODE` | Optional, and can be repeated. A number that stands for a missing reading, such as -9999. |
 
 Name any number of logs, or `-` for standard input. The exit code is 0 for a report, whatever its
@@ -53,6 +54,15 @@ three, and otherwise undetermined. A year with no rows has every day missing, an
 
 Each undetermined year is listed with the fewest of its missing days that would have to have been wet
 for it to be met, so the first is the nearest to being met. Its gaps are in its own section.
+
+`--table` prints the same verdicts as CSV, with the days in each year's longest recorded run:
+
+    site,2023,2023 run,2024,2024 run,years met,overall
+    Oak Rise,undetermined,6,met,15,1,met
+
+The last two columns need `--years-met`. Without `--year`, every site is judged in every year from the
+earliest to the latest that any site has. Names are written as they are, so have a spreadsheet import
+that column as text if one could pass for a formula or a date.
 
 ## The logs
 

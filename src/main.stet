@@ -5,6 +5,7 @@ import system
 import ./overall { YearsMet }
 import ./report
 import ./season { MonthDay, Season, YearRange, years_in }
+import ./summary
 import ./survey { Survey }
 import ./verdict { Required }
 import ./well_log { BadLog }
@@ -20,6 +21,7 @@ data Options {
   years: List<YearRange>,  // report only this year, or a range such as 2015..2024, for every site
   years_met: YearsMet?,    // also judge each site overall: it must meet this many of those years
   missing: List<F64>,      // a number that the logs use for a missing reading, such as -9999
+  wants_table: Bool,       // print CSV with a row for each site, in place of the report
 }
   where years_met is none or not years.is_empty(), "--years-met needs --year to choose the years",
     (years_met else 0) <= years_in(years).size,
@@ -33,7 +35,8 @@ Options is cli.Cli {
   days as "--days N",
   years as "--year YEAR",
   years_met as "--years-met K",
-  missing as "--missing CODE"
+  missing as "--missing CODE",
+  wants_table as "--table"
 }
 
 type Logs = List<cli.FileOrDash> where it.size > 0
@@ -131,6 +134,24 @@ fn read_logs(options: Options) -> Survey {
 }
 
 fn print_report(sites: Survey, options: Options) {
+  claim if succeeds { print_table never failed and print_sections never failed }
+  claim print_table.calls.size == Int(options.wants_table)
+  claim print_sections.calls.size == Int(not options.wants_table)
+  claim before print_table(given, asked) { identical(given, sites) and identical(asked, options) }
+  claim before print_sections(given, asked) {
+    identical(given, sites) and identical(asked, options)
+  }
+
+  (if options.wants_table {
+    print_table(sites, options)
+  } else {
+    print_sections(sites, options)
+  }) catch e {
+    fail Failure.write_failed("the report is incomplete: {e.text()}")
+  }
+}
+
+fn print_sections(sites: Survey, options: Options) {
   // The report is the heading and then each site in turn, with nothing left out or added.
   spec season = Season { start: options.start, end: options.end }
   claim if succeeds {
@@ -162,9 +183,29 @@ fn print_report(sites: Survey, options: Options) {
     for name in names {
       print(report.site_sections(sites, name, growing, chosen, options.days, options.years_met))
     }
-  }) catch e {
-    fail Failure.write_failed("the report is incomplete: {e.text()}")
+  })
+}
+
+fn print_table(sites: Survey, options: Options) {
+  // The table is the header and then a row for each site, all with the same years.
+  spec season = Season { start: options.start, end: options.end }
+  spec columns = sites.shared_years(season, years_in(options.years))
+  claim if succeeds {
+    io.printed()
+      == summary.header(season, columns, options.years_met).bytes + sites.names().flat_map(name => {
+        summary.row(sites, name, season, columns, options.days, options.years_met).bytes
+      })
   }
+
+  growing = Season { start: options.start, end: options.end }
+  years = sites.shared_years(growing, years_in(options.years))
+  names = sites.names()
+  io.with_stdout(print => {
+    print(summary.header(growing, years, options.years_met))
+    for name in names {
+      print(summary.row(sites, name, growing, years, options.days, options.years_met))
+    }
+  })
 }
 
 fn complain(exit_code: u8, message: Str) -> u8 {

@@ -216,9 +216,10 @@ test "criteria that make no sense are refused" with scenarios {
 }
 
 test "a reader that goes away ends the tool with 141" with scenarios {
+  form = each("", "--table ")
   with_tool(() => {
     scenarios.write_file("wells.csv", example)
-    process = start_command("{three_days} wells.csv")
+    process = start_command("{three_days} {form}wells.csv")
     process.close_output()
     expect process.wait_for_exit(1m) == 141
   })
@@ -293,13 +294,41 @@ fn expect_model_report(entries: [Entry], criteria: Criteria, edit rng: random.Rn
   years = criteria.years.map(year => "--year {year} ").join("")
   options = "{season} {years}--depth 30 --days {criteria.required}"
   scenarios.write_file("log", file)
-  expect run_command("{options} log -", input: input)
-    == CommandResult { stdout: model.expected_report(entries, criteria) }
+  expect_both_forms(options, input, entries, criteria)
   if criteria.years.is_empty() { return }
 
   years_met = 1 + rng.below(Set.of(criteria.years).size)
-  expect run_command("{options} --years-met {years_met} log -", input: input)
-    == CommandResult { stdout: model.expected_report(entries, Criteria { ..criteria, years_met }) }
+  expect_both_forms("{options} --years-met {years_met}", input, entries, Criteria {
+    ..criteria,
+    years_met,
+  })
+}
+
+fn expect_both_forms(options: Str, input: Str, entries: [Entry], criteria: Criteria) {
+  as_report = run_command("{options} log -", input: input)
+  as_table = run_command("{options} --table log -", input: input)
+  expect as_report == CommandResult { stdout: model.expected_report(entries, criteria) }
+  expect as_table == CommandResult { stdout: model.expected_table(entries, criteria) }
+  expect_agreement(as_report.stdout, as_table.stdout)
+}
+
+// Without the model, checks that each section of a report says what the table's cells do.
+fn expect_agreement(report_text: Str, table_text: Str) {
+  rows = table_text.lines().map(line => line.split(',').list())
+  for section in report_text.split_text("\n\n").list()[1..] {
+    lines = section.lines()
+    (site, some(rest)) = lines[0].cut_text(", ") else panic("a section names its site")
+    (year, some(answer)) = rest.cut_text(": ") else panic("a section has a verdict")
+    row = rows.first_where(cells => cells[0] == site) else panic("the table has each site")
+    column = rows[0].find(year) else panic("the table has each year")
+    expect row[column] == answer
+    if year == "overall" {
+      expect lines[1].contains(" {row[column - 1]} met,")
+    } else {
+      run = row[column + 1]
+      expect lines[3].contains(if run == "0" { "none" } else { "({run} day" })
+    }
+  }
 }
 
 // These touch the end of a month, February 29 and New Year in each way that a season can.
@@ -585,10 +614,60 @@ table BadYearsMet | options: Str                                  | message: Str
 }
 
 test "a --years-met that doesn't fit the years is refused before any log is read" with scenarios {
+  form = each("", "--table ")
   with_tool(() => {
     for bad in BadYearsMet.all {
-      expect run_command("{three_days} {bad.options} -", input: "not a log")
+      expect run_command("{three_days} {bad.options} {form}-", input: "not a log")
         == refusal(2, "--years-met {bad.message} (see --help)")
     }
+  })
+}
+
+test "the table has a row for each site, with its overall verdict" with scenarios {
+  pond = `"Pond, ""east"""`
+  log = three_sites()
+    + rows_from(pond, 2021_0501, "WWWW")
+    + rows_from(pond, 2022_0501, "WWWW")
+    + rows_from(pond, 2023_0501, "....")
+  expected = """
+    site,2022,2022 run,2023,2023 run,2024,2024 run,years met,overall
+    Cattail,met,3,undetermined,0,met,3,2,met
+    Oak Rise,failed,2,undetermined,1,failed,0,0,failed
+    "Pond, ""east""\",met,4,failed,0,undetermined,0,1,undetermined
+    Sedge,undetermined,0,met,4,undetermined,1,1,undetermined
+
+    """
+
+  with_tool(() => {
+    expect output_of("{two_of_three_years} --table", log) == expected
+  })
+}
+
+test "without --year, the table judges every site in the years of all of them" with scenarios {
+  log = header + rows_from("MW-2", 2021_1231, "WWW") + rows_from("MW-10", 2023_1231, "W.W")
+  expected = """
+    site,2021-2022,2021-2022 run,2022-2023,2022-2023 run,2023-2024,2023-2024 run
+    MW-10,undetermined,0,undetermined,0,failed,1
+    MW-2,met,3,undetermined,0,undetermined,0
+
+    """
+
+  with_tool(() => {
+    expect output_of("--start 12-31 --end 01-02 --depth 12 --days 3 --table", log) == expected
+  })
+}
+
+test "a name in the table is quoted only for a comma or a quote" with scenarios {
+  cell = each("Río Seco", "#4", "=A1", "-1", "a;b", "Bob's", `\.`, `"a,b"`, `"2"" pipe"`)
+  with_tool(() => {
+    expect output_of("{three_days} --table", header + rows_from(cell, 2024_0501, "WWW"))
+      == "site,2024,2024 run\n{cell},met,3\n"
+  })
+}
+
+test "a bad log stops the table before its header" with scenarios {
+  with_tool(() => {
+    expect run_command("{three_days} --table -", input: "{header}A,2024-05-01,1\nA,2024-05-02\n")
+      == refusal(1, "standard input, line 3: the row has 2 cells, but the header has 3")
   })
 }

@@ -78,9 +78,14 @@ fn period(dates: [Int]) -> Text {
   "{date_text(dates[0])} to {date_text(dates[dates.size - 1])} ({dates.size} days)"
 }
 
-fn longest_period(letters: Str, dates: [Int]) -> Text {
+fn longest_run(letters: Str) -> Text {
   var run = ""
   while letters.contains("{run}W") { run += "W" }
+  run
+}
+
+fn longest_period(letters: Str, dates: [Int]) -> Text {
+  run = longest_run(letters)
   start = letters.find_bytes(run) else panic("the run was found before")
   period(dates[start..start + run.size])
 }
@@ -189,6 +194,31 @@ pub fn expected_report(entries: [Entry], criteria: Criteria) -> Text {
     own = entries.filter(entry => entry.site == site)
     for year in years_of(own, criteria) { text += section(site, own, criteria, year) }
     if criteria.years_met is some(wanted) { text += overall_section(site, own, criteria, wanted) }
+  }
+
+  text
+}
+
+// No site's name may need quotes.
+pub fn expected_table(entries: [Entry], criteria: Criteria) -> Text {
+  years = years_of(entries, criteria)
+  var text = "site"
+  for year in years {
+    text += ",{criteria.year_text(year)},{criteria.year_text(year)} run"
+  }
+
+  text += if criteria.years_met is none { "\n" } else { ",years met,overall\n" }
+  for site in Set.of(entries.map(entry => entry.site)).keys().sorted() {
+    own = entries.filter(entry => entry.site == site)
+    seasons = years.map(year => letters_of(own, criteria.dates(year)))
+    verdicts = seasons.map(letters => verdict_of(letters, criteria.required))
+    text += site
+    for at, letters in seasons { text += ",{verdicts[at]},{longest_run(letters).size}" }
+    if criteria.years_met is some(wanted) {
+      text += ",{verdicts.count(one => one == "met")},{overall_of(verdicts, wanted)}"
+    }
+
+    text += "\n"
   }
 
   text

@@ -2,7 +2,7 @@
 import time { Date }
 import ./assessment
 import ./runs { Day }
-import ./season { Season, Year, is_in_season }
+import ./season { Season, Year, YearRange, is_in_season }
 import ./site { Site }
 import ./well_log { Row }
 
@@ -113,4 +113,25 @@ pub fn Survey.years(self, name: Str, season: Season, chosen: [Year]) -> List<Yea
 
   if chosen.is_empty() { return assessment.logged_years(@site(name), season) }
   Set.of(chosen).keys().sorted()
+}
+
+// Lists the years of a table, in which every site is judged in the same ones.
+pub fn Survey.shared_years(self, season: Season, chosen: [Year]) -> List<Year> {
+  claim every year: Year {
+    result.has(year)
+      == if chosen.is_empty() {
+        (any row in @rows { season.year_of(row.date) <= year })
+          and any row in @rows { year <= season.year_of(row.date) }
+      } else {
+        chosen.has(year)
+      }
+  }
+
+  claim every at in 1..result.size { result[at - 1] < result[at] }
+
+  if not chosen.is_empty() { return Set.of(chosen).keys().sorted() }
+  reported = @names().flat_map(name => @years(name, season, chosen))
+  first = reported.min() else return []
+  last = reported.max() else return []
+  YearRange { first, last }.years()
 }

@@ -26,3 +26,14 @@ test "a site's years run from its own first row to its last, unless some are cho
   expect sites.years("B", between("04-15", "10-15"), []) == [2019]
   expect sites.years("B", between("04-15", "10-15"), [2030, 2001, 2030]) == [2001, 2030]
 }
+
+test "the shared years run from any site's first row to any site's last, unless some are chosen" {
+  var sites = Survey(30.0)
+  for (name, day) in [("A", "2024-01-15"), ("B", "2021-06-01")] {
+    sites.add(Row { site: name, date: date(day), reading: :missing })
+  }
+
+  expect sites.shared_years(between("04-15", "10-15"), []) == [2021, 2022, 2023, 2024]
+  expect sites.shared_years(between("10-01", "03-31"), []) == [2021, 2022, 2023]
+  expect sites.shared_years(between("04-15", "10-15"), [2030, 2001, 2030]) == [2001, 2030]
+}

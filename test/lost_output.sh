@@ -10,8 +10,8 @@ fi
 
 expect_lost() {
   code=0
-  "$PROGRAM" --start 05-01 --end 05-03 --depth 30 --days 3 "$1" > /dev/full 2> message || code=$?
-  [ "$code" = 3 ] || { echo "$1: expected exit code 3, but got $code"; exit 1; }
+  "$PROGRAM" --start 05-01 --end 05-03 --depth 30 --days 3 "$@" > /dev/full 2> message || code=$?
+  [ "$code" = 3 ] || { echo "$*: expected exit code 3, but got $code"; exit 1; }
   echo 'hydroperiod: the report is incomplete: "standard output": the disk is full' | diff - message
 }
 
@@ -20,3 +20,5 @@ printf 'site,date,depth\nA,2024-05-01,1\n' > short.csv
 printf 'site,date,depth\nA,0001-05-01,1\nA,2024-05-01,1\nB,2024-05-01,1\n' > long.csv
 expect_lost short.csv
 expect_lost long.csv
+expect_lost --table short.csv
+expect_lost --table long.csv
