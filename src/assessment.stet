@@ -1,7 +1,7 @@
 // Applies the consultant's criteria to one site, a year at a time.
 import time { Date }
 import ./runs { Day }
-import ./season { Season, Year, YearRange, is_in_season }
+import ./season { Season, Year, is_in_season }
 import ./site { Site }
 import ./verdict { Required, Verdict, could_have_wet_run, has_wet_run }
 
@@ -64,8 +64,5 @@ pub fn logged_years(site: Site, season: Season) -> List<Year> {
 
   claim every at in 1..result.size { result[at - 1] < result[at] }
 
-  years = site.logged_dates().map(date => season.year_of(date))
-  first = years.min() else return []
-  last = years.max() else return []
-  YearRange { first, last }.years()
+  season.years_spanning(site.logged_dates())
 }

@@ -27,6 +27,20 @@ pub fn judge(years: [Assessment], years_met: YearsMet) -> Verdict {
   if met + count(years, :undetermined) < years_met { :failed } else { :undetermined }
 }
 
+// However the undetermined years turn out, an overall verdict of met or failed stands.
+pub proof fn settling_years_overturns_nothing(
+  was: [Assessment],
+  now: [Assessment],
+  years_met: YearsMet,
+) {
+  require now.size == was.size
+  require every at, found in was {
+    found.verdict is :undetermined or now[at].verdict == found.verdict
+  }
+
+  claim judge(was, years_met) is :undetermined or judge(now, years_met) == judge(was, years_met)
+}
+
 // An undetermined year, with the fewest of its missing days that would have to have been wet.
 pub data OpenYear { year: Year, days_needed: Size }
 

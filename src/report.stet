@@ -47,7 +47,7 @@ pub fn site_sections(
         overall_section(
           name,
           season,
-          assess_years(sites.site(name), season, chosen, required),
+          assess_years(sites.site(name), season, sites.years(name, season, chosen), required),
           wanted,
         ).bytes
       } else {
@@ -55,19 +55,22 @@ pub fn site_sections(
       }
 
   record = sites.site(name)
+  years = sites.years(name, season, chosen)
   var text = ""
-  for year in sites.years(name, season, chosen) {
+  for year in years {
     text += section(name, season, assess(record, season, year, required))
   }
 
   if years_met is some(wanted) {
-    text += overall_section(name, season, assess_years(record, season, chosen, required), wanted)
+    text += overall_section(name, season, assess_years(record, season, years, required), wanted)
   }
 
   text
 }
 
 fn section(name: Str, season: Season, found: Assessment) -> Text {
+  claim result.starts_with("\n{name}, {season.name(found.year)}: {found.verdict.name}\n")
+
   var text = "\n{name}, {season.name(found.year)}: {found.verdict.name}\n"
   text += line("Season", span(found.dates, Run { start: 0, end: found.dates.size }))
   text += line("Days", tally(found))
@@ -89,6 +92,8 @@ fn section(name: Str, season: Season, found: Assessment) -> Text {
 }
 
 fn overall_section(name: Str, season: Season, years: [Assessment], years_met: YearsMet) -> Text {
+  claim result.starts_with("\n{name}, overall: {overall.judge(years, years_met).name}\n")
+
   answer = overall.judge(years, years_met)
   counts = Verdict.all.map(kind => "{overall.count(years, kind)} {kind.name}")
   var text = "\n{name}, overall: {answer.name}\n"

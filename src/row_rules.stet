@@ -1,6 +1,7 @@
 // The rules of NOTES.md, stated for a site's rows as they're read. There's no code here.
 import time { Date }
-import ./assessment { assess }
+import ./assessment { assess, assess_years }
+import ./overall { YearsMet }
 import ./runs { Day, Kind }
 import ./season { Season, Year, is_in_season }
 import ./survey { Survey, day_in, is_reading_for, names_site }
@@ -106,6 +107,23 @@ pub proof fn only_its_own_readings_count(
   claim one.days == other.days and one.verdict == other.verdict
 }
 
+// Whether `later` has the readings of `first` for this site and season, and more only for days that
+// had none.
+pub spec fn only_fills_gaps(
+  first: [Row],
+  later: [Row],
+  name: Str,
+  season: Season,
+  year: Year,
+) -> Bool {
+  are_among(first, later, name, season, year) and every row in later {
+    if is_reading_for(row, name, row.date) and is_in_season(season, year, row.date) {
+      (any known in first { identical(known, row) })
+        or not any known in first { is_reading_for(known, name, row.date) }
+    }
+  }
+}
+
 // Rule 3. `later` has the readings of `first`, and more for any number of the days that had none.
 pub proof fn late_rows_overturn_nothing(
   first: Survey,
@@ -117,13 +135,7 @@ pub proof fn late_rows_overturn_nothing(
 ) {
   require identical(first.max_depth, later.max_depth)
   require names_site(first.rows, name), names_site(later.rows, name)
-  require are_among(first.rows, later.rows, name, season, year)
-  require every row in later.rows {
-    if is_reading_for(row, name, row.date) and is_in_season(season, year, row.date) {
-      (any known in first.rows { identical(known, row) })
-        or not any known in first.rows { is_reading_for(known, name, row.date) }
-    }
-  }
+  require only_fills_gaps(first.rows, later.rows, name, season, year)
 
   spec was = assess(first.site(name), season, year, required)
   spec now = assess(later.site(name), season, year, required)
@@ -131,4 +143,101 @@ pub proof fn late_rows_overturn_nothing(
 
   prove verdict.fills_in(now.days, was.days)
   verdict.late_readings_overturn_nothing(was.days, now.days, required)
+}
+
+// Whether the season has `required` days in a row of this kind.
+pub spec fn has_stretch(sites: Survey, scope: Scope, required: Int, kind: Kind) -> Bool {
+  any first: Int { is_stretch(sites, scope, first, required, kind) }
+}
+
+// Rule 8, by the calendar and the rows alone.
+pub proof fn overall_verdicts_follow_the_rows(
+  sites: Survey,
+  name: Str,
+  season: Season,
+  years: [Year],
+  required: Required,
+  years_met: YearsMet,
+) {
+  require names_site(sites.rows, name)
+
+  spec found = assess_years(sites.site(name), season, years, required)
+  spec recorded =
+    years.count(year => has_stretch(sites, Scope { name, season, year }, required, :wet))
+  spec possible =
+    years.count(year => has_stretch(sites, Scope { name, season, year }, required, :wet_or_missing))
+  claim (overall.judge(found, years_met) is :met) == (recorded >= years_met)
+  claim (overall.judge(found, years_met) is :failed) == (possible < years_met)
+
+  prove every at, year in years {
+    (found[at].verdict is :met) == has_stretch(sites, Scope { name, season, year }, required, :wet)
+      and (found[at].verdict is not :failed)
+        == has_stretch(sites, Scope { name, season, year }, required, :wet_or_missing)
+  } by {
+    verdicts_follow_the_rows(sites, name, season, year, required)
+  }
+
+  counts_match(
+    found,
+    years,
+    one => verdict.has_wet_run(one.days, one.required),
+    year => has_stretch(sites, Scope { name, season, year }, required, :wet),
+  )
+  counts_match(
+    found,
+    years,
+    one => verdict.could_have_wet_run(one.days, one.required),
+    year => has_stretch(sites, Scope { name, season, year }, required, :wet_or_missing),
+  )
+}
+
+proof fn counts_match<A: Exact, B: Exact>(xs: [A], ys: [B], f: fn(A) -> Bool, g: fn(B) -> Bool) {
+  require xs.size == ys.size, every at, x in xs { f(x) == g(ys[at]) }
+  claim xs.count(f) == ys.count(g)
+
+  if xs.size > 0 { counts_match(xs[..xs.size - 1], ys[..ys.size - 1], f, g) }
+}
+
+// Rule 9. The days that had no reading may be whole years.
+pub proof fn late_rows_overturn_nothing_overall(
+  first: Survey,
+  later: Survey,
+  name: Str,
+  season: Season,
+  years: [Year],
+  required: Required,
+  years_met: YearsMet,
+) {
+  require identical(first.max_depth, later.max_depth)
+  require names_site(first.rows, name), names_site(later.rows, name)
+  require every year in years { only_fills_gaps(first.rows, later.rows, name, season, year) }
+
+  spec was = assess_years(first.site(name), season, years, required)
+  spec now = assess_years(later.site(name), season, years, required)
+  claim overall.judge(was, years_met) is :undetermined
+    or overall.judge(now, years_met) == overall.judge(was, years_met)
+
+  prove every at, year in years {
+    was[at].verdict is :undetermined or now[at].verdict == was[at].verdict
+  } by {
+    late_rows_overturn_nothing(first, later, name, season, year, required)
+  }
+
+  overall.settling_years_overturns_nothing(was, now, years_met)
+}
+
+// Toward rule 10. The table has every year that the report gives for a site. If years are chosen it
+// has just those, so the two reach their overall verdicts from the same list.
+pub proof fn the_table_has_the_reports_years(
+  sites: Survey,
+  name: Str,
+  season: Season,
+  chosen: [Year],
+) {
+  require names_site(sites.rows, name)
+
+  spec reported = sites.years(name, season, chosen)
+  spec columns = sites.shared_years(season, chosen)
+  claim every year in reported { columns.has(year) }
+  claim chosen.is_empty() or columns == reported
 }

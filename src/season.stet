@@ -43,7 +43,14 @@ pub fn years_in(ranges: [YearRange]) -> List<Year> {
   claim every at in 1..result.size { result[at - 1] < result[at] }
 
   var years = Set<Year>()
-  for range in ranges { years.extend(range.years()) }
+  for at, range in ranges {
+    invariant every year: Year {
+      years.has(year) == any done in ranges[..at] { done.first <= year <= done.last }
+    }
+
+    years.extend(range.years())
+  }
+
   years.keys().sorted()
 }
 
@@ -112,4 +119,20 @@ pub fn Season.year_of(self, date: Date) -> Int {
 
   is_carried_over = @crosses_new_year() and (date.month, date.day) <= (@end.month, @end.day)
   if is_carried_over { date.year - 1 } else { date.year }
+}
+
+// Lists the years from the earliest that any of the dates is reported under to the latest.
+pub fn Season.years_spanning(self, dates: [Date]) -> List<Year> {
+  claim every year: Year {
+    result.has(year)
+      == ((any date in dates { @year_of(date) <= year })
+        and any date in dates { year <= @year_of(date) })
+  }
+
+  claim every at in 1..result.size { result[at - 1] < result[at] }
+
+  years = dates.map(date => @year_of(date))
+  first = years.min() else return []
+  last = years.max() else return []
+  YearRange { first, last }.years()
 }

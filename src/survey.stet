@@ -2,7 +2,7 @@
 import time { Date }
 import ./assessment
 import ./runs { Day }
-import ./season { Season, Year, YearRange, is_in_season }
+import ./season { Season, Year, is_in_season }
 import ./site { Site }
 import ./well_log { Row }
 
@@ -130,8 +130,25 @@ pub fn Survey.shared_years(self, season: Season, chosen: [Year]) -> List<Year> {
   claim every at in 1..result.size { result[at - 1] < result[at] }
 
   if not chosen.is_empty() { return Set.of(chosen).keys().sorted() }
-  reported = @names().flat_map(name => @years(name, season, chosen))
-  first = reported.min() else return []
-  last = reported.max() else return []
-  YearRange { first, last }.years()
+  season.years_spanning(@logged_dates())
+}
+
+// Lists each date on which any site has a row.
+fn Survey.logged_dates(self) -> List<Date> {
+  claim every date: Date {
+    result.has(date) == any row in @rows { row.date == date }
+  }
+
+  var dates = Set<Date>()
+  names = @names()
+  for at, name in names {
+    invariant every date: Date {
+      dates.has(date) == any row in @rows { row.date == date and names[..at].has(row.site) }
+    }
+
+    dates.extend(@site(name).logged_dates())
+  }
+
+  prove every row in @rows { names_site(@rows, row.site) and names.has(row.site) }
+  dates.keys()
 }
