@@ -177,6 +177,7 @@ pub proof fn overall_verdicts_follow_the_rows(
     verdicts_follow_the_rows(sites, name, season, year, required)
   }
 
+  // Each year agrees with its rows, so the counts of the met years and of the possible ones do too.
   counts_match(
     found,
     years,

@@ -26,12 +26,7 @@ pub fn YearRange.years(self) -> List<Year> {
   claim every year: Year { result.has(year) == (@first <= year <= @last) }
   claim every at in 1..result.size { result[at - 1] < result[at] }
 
-  listed = List.filled_by(@last - @first + 1, offset => Year(@first + offset))
-  prove every year: Year {
-    if @first <= year <= @last { listed[year - @first] == year }
-  }
-
-  listed
+  List.filled_by(@last - @first + 1, offset => Year(@first + offset))
 }
 
 // Lists each year that's in any of the ranges, once and in order.
