@@ -134,6 +134,8 @@ fn read_logs(options: Options) -> Survey {
 }
 
 fn print_report(sites: Survey, options: Options) {
+  // Just the form that was asked for is printed, once and in full.
+  claim never uses Stdout except [print_table, print_sections]
   claim if succeeds { print_table never failed and print_sections never failed }
   claim print_table.calls.size == Int(options.wants_table)
   claim print_sections.calls.size == Int(not options.wants_table)
