@@ -119,25 +119,42 @@ running out of memory.
   is at least one, and they come whole, in order and once each.
 - The runs found are the longest that there are, and the earliest if several tie.
 
-**The report**
-- It has one section for each site and year, in order, and nothing else but its heading. The years
-  are those of `--year`, or else those from the site's first row to its last, which include every
-  season in which it has a row.
-- Once the options are accepted, the exit code is 0 exactly when the whole report was written.
+**The overall verdict,** in the same terms
+- A site is met exactly when recorded days alone meet enough of the chosen years, and failed exactly
+  when it would fall short even if every missing day of each had been wet.
+- More rows for days that had no reading, or for whole years of them, never overturn either.
+- The years found to matter are exactly the undetermined ones, with the fewest days needed first and
+  then the earliest. Each one's number is the fewest missing days in any long enough stretch of its
+  season that has no dry day, and is at least 1.
+
+**The report and the table**
+- The report has one section for each site and year, in order, with `--years-met` an overall one after
+  each site's last, and nothing else but its heading. Each section's first line has its site, its year
+  and the verdict that was found.
+- The years are those in the ranges of `--year`, once each, or else those from the site's first row to
+  its last, which include every season in which it has a row.
+- The table has its header and a row for each site, in the same order. It has every year that the
+  report gives for any site, and with `--year` no other. A row's cells have the same verdicts as the
+  report, and the longest recorded runs and the number of years met.
+- Once the options are accepted, the exit code is 0 exactly when the whole report or table was written.
 
 **Where the proofs stop.** These are only tested:
 - Reading the options, opening the files that they name, and splitting those into lines and cells.
 - That a good line is accepted, and that a bad time of day or a stray quote is noticed. The proofs
   would hold for a reader that refused every line.
 - Which spellings of a name count as one site.
-- The text of the heading and of each section, including the verdict, counts and dates that it prints.
+- The text of the heading, how a year is named, and all of a section after its first line, including
+  the counts, dates and years that it prints.
+- The table's header, and joining and quoting a row's cells.
 - The messages, their line numbers, and which of the exit codes 1, 2 and 3 is given.
 
-The tests compare the whole report with a plain model that has its own calendar, on generated logs,
-for seasons of up to a year and those that touch February 29 or New Year. Verdicts and gaps are
-compared with brute force for every season of up to seven days. Twelve kinds of bad line are each
-tried among generated good ones, and stray quotes are tried with the columns in any order. Each read
-of a log is made to fail in turn. Scripts run the built program on 1.3 million rows, and with its
-output on a full disk.
+The tests compare the whole report and the table with a plain model that has its own calendar, and
+with each other, on generated logs, for seasons of up to a year and those that touch February 29 or
+New Year. Verdicts, gaps and the days needed are compared with brute force for every season of up to
+seven days, and overall verdicts for every record of three two-day seasons. Twelve kinds of bad line
+are each tried among generated good ones, and stray quotes are tried with the columns in any order.
+Each read of a log is made to fail in turn. Scripts run the built program on 1.3 million rows, on all
+9,999 years, and with its output on a full disk.
 
-The limits on `--depth`, `--days`, `--year` and a row's date are checked at run time, as they're read.
+The limits on `--depth`, `--days`, `--year`, `--years-met` and a row's date are checked at run time,
+as they're read.
