@@ -1,7 +1,7 @@
 # Notes
 
 ## Open questions about the spec
-- **Should the table protect a spreadsheet from a site's name?** Here it doesn't, since a name is only to be quoted for a comma or a quote. So a spreadsheet may take a name such as `=A1` for a formula, or `3-1` for a date. The alternative is to put an apostrophe before such names, which other readers of the CSV would see.
+None.
 
 ## Rules that must always hold
 1. A site is only told "met" when recorded saturated days alone make a long enough run, and then it always is.
@@ -14,13 +14,18 @@
 8. A site is met overall exactly when recorded days alone meet enough years, and failed overall exactly when it would fall short even if every missing day of every chosen year had been wet.
 9. Readings found later, for missing days or whole missing years, never overturn an overall "met" or "failed".
 10. The table and the report never disagree.
+11. Names go into the table unaltered, apart from CSV's quotes, even if a spreadsheet could take one for a formula or a date.
+12. Without `--daily-mean`, a day is saturated only if all its readings are, and no answer depends on a mean.
+13. `--daily-mean` never takes a saturated day away, and never changes which days are missing.
 
 ## Other rules
 - Water exactly at the depth limit counts: with a limit of 30, a reading of 30 is saturated.
+- With `--daily-mean`, a day is saturated when the mean of the site's depths for that date is `--depth` or less. Every reading weighs the same, one that's listed twice counts twice, and standing water counts as a negative number. Missing readings are left out, and a day with a `dry` reading is not saturated.
+- The mean is exact, in decimal: with a limit of 0.15, readings of 0.1 and 0.2 make a saturated day. But a depth or a limit with more than 15 significant digits may be rounded as it's read, with or without `--daily-mean`, so 12.00000000000000001 is 12.
 - A gap matters if its readings could change the year's verdict. It's left out if the verdict would be the same whatever it held, however the other gaps turned out.
 - A growing season can cross New Year, and belongs to the year in which it starts.
 - Each run of the command has one season, for every site and year.
-- A partly recorded day isn't missing: it's judged on the readings that it has, even one. So a dry reading that turns up later for a day that was counted as saturated can overturn a "met".
+- A partly recorded day isn't missing: it's judged on the readings that it has, even one. So a dry reading that turns up later for a day that was counted as saturated can overturn a "met". With `--daily-mean`, a shallow one that turns up for a day that wasn't saturated can also overturn a "failed".
 - Small codes for no reading, such as -99, -99.9 and 999, are depths unless `--missing` names them.
 - A log needn't end with a line break, so one that was cut off inside its last depth is read as it stands.
 - `dry` always counts as not saturated, however shallow the well is.
