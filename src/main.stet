@@ -5,6 +5,7 @@ import system
 import ./overall { YearsMet }
 import ./report
 import ./season { MonthDay, Season, YearRange, years_in }
+import ./site { Saturation }
 import ./summary
 import ./survey { Survey }
 import ./verdict { Required }
@@ -21,6 +22,7 @@ data Options {
   years: List<YearRange>,  // report only this year, or a range such as 2015..2024, for every site
   years_met: YearsMet?,    // also judge each site overall: it must meet this many of those years
   missing: List<F64>,      // a number that the logs use for a missing reading, such as -9999
+  uses_mean: Bool,         // go by each day's mean depth, where overlapping downloads count twice
   wants_table: Bool,       // print CSV with a row for each site, in place of the report
 }
   where years_met is none or not years.is_empty(), "--years-met needs --year to choose the years",
@@ -36,7 +38,14 @@ Options is cli.Cli {
   years as "--year YEAR",
   years_met as "--years-met K",
   missing as "--missing CODE",
+  uses_mean as "--daily-mean",
   wants_table as "--table"
+}
+
+fn Options.saturation(self) -> Saturation {
+  claim identical(result.max_depth, @depth) and (result.rule is :daily_mean) == @uses_mean
+
+  Saturation { max_depth: @depth, rule: if @uses_mean { :daily_mean } else { :every_reading } }
 }
 
 type Logs = List<cli.FileOrDash> where it.size > 0
@@ -65,7 +74,7 @@ fn read_log(edit sites: Survey, log: cli.FileOrDash, missing_codes: [F64]) {
     io.Reader.each_line returned _ and io.Reader.each_line never failed
   }
 
-  claim identical(sites.max_depth, old sites.max_depth)
+  claim identical(sites.saturation, old sites.saturation)
   claim before well_log.Parser.new(codes) { identical(codes, missing_codes) }
   claim well_log.Parser.new.calls.size <= 1
   claim every row in old sites.rows {
@@ -104,7 +113,7 @@ fn read_logs(options: Options) -> Survey {
   }
 
   claim if succeeds {
-    identical(result.max_depth, options.depth) and not result.rows.is_empty()
+    identical(result.saturation, options.saturation()) and not result.rows.is_empty()
   }
 
   claim if succeeds {
@@ -115,7 +124,7 @@ fn read_logs(options: Options) -> Survey {
     }
   }
 
-  var sites = Survey(options.depth)
+  var sites = Survey(options.saturation())
   for log in options.logs {
     read_log(edit sites, log, options.missing) catch e {
       name = if log.file() is none { "standard input" } else { log.text() }
@@ -160,7 +169,7 @@ fn print_sections(sites: Survey, options: Options) {
     io.printed()
       == report.heading(
         season,
-        options.depth,
+        options.saturation(),
         options.days,
         years_in(options.years),
         options.years_met,
@@ -181,7 +190,7 @@ fn print_sections(sites: Survey, options: Options) {
   chosen = years_in(options.years)
   names = sites.names()
   io.with_stdout(print => {
-    print(report.heading(growing, options.depth, options.days, chosen, options.years_met))
+    print(report.heading(growing, options.saturation(), options.days, chosen, options.years_met))
     for name in names {
       print(report.site_sections(sites, name, growing, chosen, options.days, options.years_met))
     }

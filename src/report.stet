@@ -5,6 +5,7 @@ import ./gaps
 import ./overall { YearsMet }
 import ./runs { Run }
 import ./season { Season, Year }
+import ./site { DayRule, Saturation }
 import ./survey { Survey, names_site }
 import ./verdict { Required, Verdict }
 
@@ -13,20 +14,25 @@ const label_width = 22
 // States the criteria, so that a saved report can be read without its command line.
 pub fn heading(
   season: Season,
-  max_depth: F64,
+  saturation: Saturation,
   required: Required,
   chosen: [Year] = [],
   years_met: YearsMet? = none,
 ) -> Text {
   criteria = """
     Growing season: {season.start} to {season.end}
-    Saturated: depth to water of {max_depth} or less, in every reading of the day
+    Saturated: depth to water of {saturation.max_depth} or less, {describe(saturation.rule)}
     Required: {required.with_noun("saturated day", "saturated days in a row")}
 
     """
 
   wanted = years_met else return criteria
   "{criteria}Overall: met in at least {wanted} of {count_of_years(chosen.size)}\n"
+}
+
+table describe(rule: DayRule) -> Str {
+  :every_reading => "in every reading of the day"
+  :daily_mean    => "as the mean of the day's readings"
 }
 
 // Words each of one site's years, and then its overall verdict if that was asked for.

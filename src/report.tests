@@ -1,4 +1,4 @@
-import ./sketch { between, site_from }
+import ./sketch { between, every_reading, site_from }
 
 fn ten_days_of_may(letters: Str) -> Text {
   may = between("05-01", "05-10")
@@ -49,13 +49,14 @@ test "a season that crosses New Year is named by both years" {
 
 test "the heading says how many of the years must be met" {
   spring = between("04-15", "06-15")
-  expect heading(spring, 30.0, 14, [2024], 1)
+  expect heading(spring, every_reading(30.0), 14, [2024], 1)
     .ends_with("row\nOverall: met in at least 1 of 1 year\n")
-  expect heading(spring, 30.0, 14, [2020, 2024], 1).ends_with(" at least 1 of 2 years\n")
+  expect heading(spring, every_reading(30.0), 14, [2020, 2024], 1)
+    .ends_with(" at least 1 of 2 years\n")
 }
 
 test "the heading states the criteria" {
-  expect heading(between("04-15", "10-15"), 30.48, 14) == """
+  expect heading(between("04-15", "10-15"), every_reading(30.48), 14) == """
     Growing season: 04-15 to 10-15
     Saturated: depth to water of 30.48 or less, in every reading of the day
     Required: 14 saturated days in a row

@@ -16,7 +16,7 @@ pub spec fn day_at(sites: Survey, scope: Scope, number: Int) -> Day? {
   opaque
   date = Date.from_day_number(try time.DayNumber.of(number))
   if not is_in_season(scope.season, scope.year, date) { return none }
-  day_in(sites.rows, sites.max_depth, scope.name, date)
+  day_in(sites.rows, sites.saturation, scope.name, date)
 }
 
 // Whether the `count` days from the calendar's day `first` are all in the season, and of this kind.
@@ -98,7 +98,7 @@ pub proof fn only_its_own_readings_count(
   year: Year,
   required: Required,
 ) {
-  require identical(a.max_depth, b.max_depth), names_site(a.rows, name), names_site(b.rows, name)
+  require identical(a.saturation, b.saturation), names_site(a.rows, name), names_site(b.rows, name)
   require are_among(a.rows, b.rows, name, season, year)
   require are_among(b.rows, a.rows, name, season, year)
 
@@ -133,7 +133,7 @@ pub proof fn late_rows_overturn_nothing(
   year: Year,
   required: Required,
 ) {
-  require identical(first.max_depth, later.max_depth)
+  require identical(first.saturation, later.saturation)
   require names_site(first.rows, name), names_site(later.rows, name)
   require only_fills_gaps(first.rows, later.rows, name, season, year)
 
@@ -209,7 +209,7 @@ pub proof fn late_rows_overturn_nothing_overall(
   required: Required,
   years_met: YearsMet,
 ) {
-  require identical(first.max_depth, later.max_depth)
+  require identical(first.saturation, later.saturation)
   require names_site(first.rows, name), names_site(later.rows, name)
   require every year in years { only_fills_gaps(first.rows, later.rows, name, season, year) }
 

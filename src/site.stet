@@ -1,5 +1,6 @@
 // Boils one site's readings down to what's known about each day.
 import time { Date }
+import ./mean { Mean }
 import ./runs { Day }
 
 // The calendar's first and last years are left out, since a season around them might not fit in it.
@@ -7,6 +8,12 @@ pub type LogDate = Date where 1 <= it.year <= 9998
 
 // A depth is measured down from the ground's surface, so standing water has a negative one.
 pub type Reading = depth(F64) | dry_well | missing
+
+// How a day with several readings is judged.
+pub type DayRule = every_reading | daily_mean
+
+// What it takes for a day to be saturated.
+pub data Saturation { max_depth: F64, rule: DayRule }
 
 pub fn Reading.classify(self, max_depth: F64) -> Day {
   claim (result is :wet) == (self is :depth(depth) and depth <= max_depth)
@@ -28,7 +35,8 @@ table combine(known: Day, added: Day) -> Day {
   :missing | :missing => :missing
 }
 
-pub type Site { days: Map<Date, Day> = Map() }
+// `means` stays empty unless days are judged by them.
+pub type Site { days: Map<Date, Day> = Map(), means: Map<Date, Mean> = Map() }
 
 pub fn Site.new() -> Site {
   // No day is taken for wet or dry until it has a reading.
@@ -53,13 +61,20 @@ pub fn Site.add(edit self, date: LogDate, added: Day) {
   @days[date] = combine(@on(date), added)
 }
 
+// Takes the place of `add` when days are judged by their means.
+pub fn Site.add_to_mean(edit self, date: LogDate, reading: Reading, max_depth: F64) {
+  edit so_far = @means.get_or_insert(date, :no_reading)
+  so_far = so_far.including(reading, max_depth)
+  @days[date] = so_far.classify()
+}
+
 pub fn Site.logged_dates(self) -> List<Date> {
   claim every date: Date { result.has(date) == @has_row(date) }
 
   @days.keys()
 }
 
-// Neither the order of a day's readings nor a repeated one changes what the day counts as.
+// When every reading has to be wet, neither their order nor a repeated one changes the day.
 pub proof fn order_and_repeats_are_ignored(known: Day, a: Day, b: Day) {
   claim combine(combine(known, a), b) == combine(combine(known, b), a)
   claim combine(combine(known, a), a) == combine(known, a)

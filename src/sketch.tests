@@ -3,7 +3,7 @@ import time { Date }
 import ./assessment { Assessment }
 import ./runs { Day }
 import ./season { MonthDay, Season, Year }
-import ./site { Site }
+import ./site { Saturation, Site }
 
 // Reads a season that's drawn with a letter for each day: W for wet, . for dry and ? for missing.
 pub fn sketch(letters: Str) -> List<Day> {
@@ -22,6 +22,10 @@ pub fn between(start: Str, end: Str) -> Season {
     start: MonthDay.read(start) else panic("a test's season has a valid start"),
     end: MonthDay.read(end) else panic("a test's season has a valid end"),
   }
+}
+
+pub fn every_reading(max_depth: F64) -> Saturation {
+  Saturation { max_depth, rule: :every_reading }
 }
 
 // Returns a site whose record is this sketch, from the date `first` on.

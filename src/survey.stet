@@ -1,20 +1,21 @@
 // Files the rows of every log under their sites.
 import time { Date }
 import ./assessment
+import ./exact { value_of }
 import ./runs { Day }
 import ./season { Season, Year, is_in_season }
-import ./site { Site }
+import ./site { Saturation, Site }
 import ./well_log { Row }
 
 // `rows` has every row that was added. It's only there for the claims, and takes no memory.
 pub type Survey {
-  pub readonly max_depth: F64,
+  pub readonly saturation: Saturation,
   pub readonly rows: ProofOnly<List<Row>> = proof_only([]),
   sites: Map<Text, Site> = Map(),
 }
   claim every name: Text { @sites.has(name) == names_site(@rows, name) }
   claim every name, record in @sites {
-    every date: Date { record.on(date) == day_in(@rows, @max_depth, name, date) }
+    every date: Date { record.on(date) == day_in(@rows, @saturation, name, date) }
   }
   claim every name, record in @sites {
     every date: Date {
@@ -36,7 +37,14 @@ pub spec fn is_saturated(row: Row, max_depth: F64) -> Bool {
 }
 
 // What the rows say about one day at one site.
-pub spec fn day_in(rows: [Row], max_depth: F64, name: Str, date: Date) -> Day {
+pub spec fn day_in(rows: [Row], saturation: Saturation, name: Str, date: Date) -> Day {
+  match saturation.rule {
+    :every_reading => day_by_every_reading(rows, saturation.max_depth, name, date)
+    :daily_mean => day_by_mean(readings_for(rows, name, date), saturation.max_depth)
+  }
+}
+
+pub spec fn day_by_every_reading(rows: [Row], max_depth: F64, name: Str, date: Date) -> Day {
   if any row in rows {
     is_reading_for(row, name, date) and not is_saturated(row, max_depth)
   } {
@@ -48,16 +56,36 @@ pub spec fn day_in(rows: [Row], max_depth: F64, name: Str, date: Date) -> Day {
   }
 }
 
-pub fn Survey.new(max_depth: F64) -> Survey {
-  claim result.rows.is_empty() and identical(result.max_depth, max_depth)
+pub spec fn readings_for(rows: [Row], name: Str, date: Date) -> [Row] {
+  rows.filter(row => is_reading_for(row, name, date))
+}
 
-  Survey { max_depth }
+pub spec fn total_depth(readings: [Row]) -> Int {
+  readings.sum(row => if row.reading is :depth(depth) { value_of(depth) } else { 0 })
+}
+
+// The mean is at most the limit when the total is at most the limit times the count.
+pub spec fn day_by_mean(readings: [Row], max_depth: F64) -> Day {
+  if readings.is_empty() { return Day.missing }
+  if any row in readings { row.reading is :dry_well } { return Day.dry }
+  if total_depth(readings) <= readings.size * value_of(max_depth) { Day.wet } else { Day.dry }
+}
+
+pub fn Survey.new(saturation: Saturation) -> Survey {
+  claim result.rows.is_empty() and identical(result.saturation, saturation)
+
+  Survey { saturation }
 }
 
 pub fn Survey.add(edit self, row: Row) {
-  claim identical(@rows, old @rows + [row]) and identical(@max_depth, old @max_depth)
+  claim identical(@rows, old @rows + [row]) and identical(@saturation, old @saturation)
 
-  @sites.get_or_insert_by(row.site, () => Site()).add(row.date, row.reading.classify(@max_depth))
+  edit record = @sites.get_or_insert_by(row.site, () => Site())
+  match @saturation.rule {
+    :every_reading => record.add(row.date, row.reading.classify(@saturation.max_depth))
+    :daily_mean => record.add_to_mean(row.date, row.reading, @saturation.max_depth)
+  }
+
   @rows = proof_only(@rows + [row])
 }
 
@@ -79,7 +107,7 @@ pub fn Survey.names(self) -> List<Text> {
 pub fn Survey.site(self, name: Str) -> read Site {
   require @sites.has(name)
   proved require names_site(@rows, name)
-  claim every date: Date { result.on(date) == day_in(@rows, @max_depth, name, date) }
+  claim every date: Date { result.on(date) == day_in(@rows, @saturation, name, date) }
   claim every date: Date {
     result.has_row(date) == any row in @rows { row.site == name and row.date == date }
   }

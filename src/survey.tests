@@ -1,8 +1,8 @@
-import ./sketch { between, date }
+import ./sketch { between, date, every_reading }
 
 test "each row is filed under its own site and date, and sites are listed in byte order" {
   may_day = date("2024-05-01")
-  var sites = Survey(30.0)
+  var sites = Survey(every_reading(30.0))
   expect sites.is_empty()
   sites.add(Row { site: "marsh", date: may_day, reading: :depth(30.0) })
   sites.add(Row { site: "Pool", date: may_day, reading: :missing })
@@ -16,7 +16,7 @@ test "each row is filed under its own site and date, and sites are listed in byt
 }
 
 test "a site's years run from its own first row to its last, unless some are chosen" {
-  var sites = Survey(30.0)
+  var sites = Survey(every_reading(30.0))
   for (name, day) in [("A", "2024-01-15"), ("B", "2019-06-01"), ("A", "2021-06-01")] {
     sites.add(Row { site: name, date: date(day), reading: :missing })
   }
@@ -28,7 +28,7 @@ test "a site's years run from its own first row to its last, unless some are cho
 }
 
 test "the shared years run from any site's first row to any site's last, unless some are chosen" {
-  var sites = Survey(30.0)
+  var sites = Survey(every_reading(30.0))
   for (name, day) in [("A", "2024-01-15"), ("B", "2021-06-01")] {
     sites.add(Row { site: name, date: date(day), reading: :missing })
   }
