@@ -292,7 +292,8 @@ fn expect_model_report(entries: [Entry], criteria: Criteria, edit rng: random.Rn
 
   season = "--start {model.day_text(criteria.start)} --end {model.day_text(criteria.end)}"
   years = criteria.years.map(year => "--year {year} ").join("")
-  options = "{season} {years}--depth 30 --days {criteria.required}"
+  rule = if criteria.uses_mean { "--daily-mean " } else { "" }
+  options = "{season} {years}{rule}--depth 30 --days {criteria.required}"
   scenarios.write_file("log", file)
   expect_both_forms(options, input, entries, criteria)
   if criteria.years.is_empty() { return }
@@ -838,5 +839,61 @@ test "--daily-mean takes no value, and the help warns of overlapping downloads" 
     expect help.any(line => {
       line.starts_with("  --daily-mean  ") and line.contains("overlapping downloads count twice")
     })
+  })
+}
+
+// Most depths are so near the limit of 30 that a day's mean is often exactly that.
+fn reading_near_limit(site: Str, date: Int, edit rng: random.Rng) -> Entry {
+  if rng.below(5) == 0 { return entry(site, date, Cell.all[rng.below(5)]) }
+  cell = ["29.7", "29.8", "29.9", "29.99", "30", "30.01", "30.1", "30.2", "64"][rng.below(9)]
+  Entry { site, date, cell, letter: if cell.starts_with("29") or cell == "30" { "W" } else { "." } }
+}
+
+test "the whole report matches the model under either rule, with many readings a day" (seed: u64)
+    with scenarios {
+  var rng = random.new(seed), entries: List<Entry> = [entry("Fen", 2023_1230, :blank)]
+  for site in ["Marsh", "Pool"] {
+    for year in 2022..=2024 {
+      for date in model.dates_between(year * 10000 + 1228, (year + 1) * 10000 + 104) {
+        for _ in 0..rng.below(6) { entries.push(reading_near_limit(site, date, edit rng)) }
+      }
+    }
+  }
+
+  years = List.filled_by(rng.below(4), _ => 2021 + rng.below(4))
+  criteria = Criteria { start: 1229, end: 103, required: 1 + rng.below(4), years }
+  with_tool(() => {
+    for uses_mean in [false, true] {
+      expect_model_report(entries, Criteria { ..criteria, uses_mean }, edit rng)
+    }
+  })
+}
+
+test "--daily-mean takes no saturated day away, and leaves the same days missing" (seed: u64)
+    with scenarios {
+  // In a season of one day, a site's verdict says what that day counts as.
+  options = "--start 05-01 --end 05-01 --depth 30 --days 1 --table"
+  var rng = random.new(seed), log = "{header}"
+  for site in 0..40 {
+    for _ in 0..=rng.below(4) {
+      log += "{site},2024-05-01,{reading_near_limit("", 0, edit rng).cell}\n"
+    }
+  }
+
+  with_tool(() => {
+    by_mean = output_of("{options} --daily-mean", log).lines().map(line => "{line}")
+    for at, was in output_of(options, log).lines() {
+      expect by_mean[at] == was or by_mean[at] == was.replace("failed,0", "met,1")
+    }
+  })
+}
+
+test "a bad line stops the report under --daily-mean too" with scenarios {
+  with_tool(() => {
+    for bad in BadLine.all {
+      log = "site,date,depth,notes\nA,2024-05-01,1,\n{bad.text}"
+      expect run_command("{three_days} --daily-mean -", input: log)
+        == refusal(1, "standard input, line 3: {bad.message}")
+    }
   })
 }

@@ -11,6 +11,7 @@ pub data Criteria {
   required: Int,
   years: List<Int> = [],
   years_met: Int? = none,
+  uses_mean: Bool = false,
 }
 
 pub fn next_date(date: Int) -> Int {
@@ -90,10 +91,25 @@ fn longest_period(letters: Str, dates: [Int]) -> Text {
   period(dates[start..start + run.size])
 }
 
-fn letters_of(entries: [Entry], dates: [Int]) -> Text {
-  dates
+// A depth has at most two decimal places.
+fn hundredths(cell: Str) -> Int {
+  (whole, fraction) = cell.cut('.')
+  "{whole}{(fraction else "").pad_end(2, '0')}".to_int() else panic("the cell is a depth")
+}
+
+fn letter_by_mean(day: [Entry]) -> Text {
+  cells = day.filter(entry => entry.cell != "").map(entry => entry.cell)
+  if cells.is_empty() { return "?" }
+  if cells.has("dry") { return "." }
+  if cells.sum(cell => hundredths(cell)) <= 3000 * cells.size { "W" } else { "." }
+}
+
+fn letters_of(entries: [Entry], criteria: Criteria, year: Int) -> Text {
+  criteria.dates(year)
     .map(date => {
-      seen = entries.filter(entry => entry.date == date).map(entry => entry.letter).join("")
+      day = entries.filter(entry => entry.date == date)
+      if criteria.uses_mean { return letter_by_mean(day) }
+      seen = day.map(entry => entry.letter).join("")
       if seen.contains(".") { "." } else if seen.contains("W") { "W" } else { "?" }
     })
     .join("")
@@ -111,7 +127,7 @@ fn Criteria.year_text(self, year: Int) -> Text {
 
 fn section(site: Str, entries: [Entry], criteria: Criteria, year: Int) -> Text {
   dates = criteria.dates(year)
-  letters = letters_of(entries, dates)
+  letters = letters_of(entries, criteria, year)
   hopeful = letters.replace("?", "W")
   verdict = verdict_of(letters, criteria.required)
   years = criteria.year_text(year)
@@ -140,7 +156,7 @@ fn overall_of(verdicts: [Str], years_met: Int) -> Str {
 
 fn overall_section(site: Str, entries: [Entry], criteria: Criteria, years_met: Int) -> Text {
   years = years_of(entries, criteria)
-  seasons = years.map(year => letters_of(entries, criteria.dates(year)))
+  seasons = years.map(year => letters_of(entries, criteria, year))
   verdicts = seasons.map(letters => verdict_of(letters, criteria.required))
   met = verdicts.count(one => one == "met")
   failed = verdicts.count(one => one == "failed")
@@ -184,7 +200,12 @@ fn years_of(entries: [Entry], criteria: Criteria) -> List<Int> {
 pub fn expected_report(entries: [Entry], criteria: Criteria) -> Text {
   days = if criteria.required == 1 { "day" } else { "days in a row" }
   var text = "Growing season: {day_text(criteria.start)} to {day_text(criteria.end)}\n"
-  text += "Saturated: depth to water of 30 or less, in every reading of the day\n"
+  text += if criteria.uses_mean {
+    "Saturated: depth to water of 30 or less, as the mean of the day's readings\n"
+  } else {
+    "Saturated: depth to water of 30 or less, in every reading of the day\n"
+  }
+
   text += "Required: {criteria.required} saturated {days}\n"
   if criteria.years_met is some(wanted) {
     text += "Overall: met in at least {wanted} of {counted(Set.of(criteria.years).size, "year")}\n"
@@ -210,7 +231,7 @@ pub fn expected_table(entries: [Entry], criteria: Criteria) -> Text {
   text += if criteria.years_met is none { "\n" } else { ",years met,overall\n" }
   for site in Set.of(entries.map(entry => entry.site)).keys().sorted() {
     own = entries.filter(entry => entry.site == site)
-    seasons = years.map(year => letters_of(own, criteria.dates(year)))
+    seasons = years.map(year => letters_of(own, criteria, year))
     verdicts = seasons.map(letters => verdict_of(letters, criteria.required))
     text += site
     for at, letters in seasons { text += ",{verdicts[at]},{longest_run(letters).size}" }
