@@ -41,6 +41,22 @@ expect_count 10 ',met,14,undetermined,0,5,met$'
 expect_count 10 ',failed,7,undetermined,0,0,failed$'
 expect_count 10 ',undetermined,7,undetermined,0,0,undetermined$'
 
+# By the mean, that one dry hour doesn't end a run, but the lost day is still missing.
+"$PROGRAM" $three_of_seven --daily-mean --table hourly.csv > report
+expect_count 20 ',met,14,undetermined,0,5,met$'
+expect_count 10 ',undetermined,7,undetermined,0,0,undetermined$'
+
+# Two wells, each with half a million readings on one day that cancel out. The least depth that can
+# be written then tips the balance for one of them.
+awk 'BEGIN {
+  print "site,date,depth\ntipped,2024-05-01,5e-324"
+  split("6998.9 0.1 0.2 -0.3 -6998.9", depths)
+  for (row = 0; row < 500000; row++)
+    printf "level,2024-05-01,%s\ntipped,2024-05-01,%s\n", depths[row % 5 + 1], depths[row % 5 + 1]
+}' | "$PROGRAM" --start 05-01 --end 05-01 --depth 0 --days 1 --daily-mean - > report
+expect_count 1 '^level, 2024: met$'
+expect_count 1 '^tipped, 2024: failed$'
+
 # The widest span of years, with the longest season, and nearly every day missing.
 printf 'site,date,depth\nA,0001-01-01,1\nA,9998-12-31,1\n' > wide.csv
 "$PROGRAM" --start 07-01 --end 06-30 --depth 30 --days 365 wide.csv > report

@@ -22,3 +22,4 @@ expect_lost short.csv
 expect_lost long.csv
 expect_lost --table short.csv
 expect_lost --table long.csv
+expect_lost --daily-mean short.csv
