@@ -1,10 +1,12 @@
 // The rules of NOTES.md, stated for a site's rows as they're read. There's no code here.
 import time { Date }
 import ./assessment { assess, assess_years }
+import ./exact
 import ./overall { YearsMet }
 import ./runs { Day, Kind }
 import ./season { Season, Year, is_in_season }
-import ./survey { Survey, day_in, is_reading_for, names_site }
+import ./site { DayRule }
+import ./survey { Survey, day_by_mean, day_in, is_reading_for, names_site, readings_for }
 import ./verdict { Required }
 import ./well_log { Row }
 
@@ -88,8 +90,33 @@ pub spec fn are_among(rows: [Row], others: [Row], name: Str, season: Season, yea
   }
 }
 
-// Rules 5 and 7. A site's season depends only on which readings it has. Their order and repeats
-// make no difference, and nor do blank rows, other sites' rows or rows outside the season.
+// Whether each day of the season that has readings in `rows` has the same ones in `others`, and
+// each as many times.
+pub spec fn repeat_alike(
+  rows: [Row],
+  others: [Row],
+  name: Str,
+  season: Season,
+  year: Year,
+) -> Bool {
+  every date: Date {
+    if is_in_season(season, year, date) and not readings_for(rows, name, date).is_empty() {
+      is_permutation(readings_for(rows, name, date), readings_for(others, name, date))
+    }
+  }
+}
+
+proof fn a_mean_ignores_order(a: [Row], b: [Row], max_depth: F64) {
+  claim if is_permutation(a, b) { day_by_mean(a, max_depth) == day_by_mean(b, max_depth) }
+
+  permutation_size(a, b)
+  permutation_has_same_items(a, b)
+  permutation_sum(a, b, row => if row.reading is :depth(depth) { exact.value_of(depth) } else { 0 })
+}
+
+// Rules 5 and 7. A site's season depends only on which readings it has. Their order makes no
+// difference, and nor do blank rows, other sites' rows or rows outside the season. Repeats only
+// count in a mean.
 pub proof fn only_its_own_readings_count(
   a: Survey,
   b: Survey,
@@ -101,21 +128,43 @@ pub proof fn only_its_own_readings_count(
   require identical(a.saturation, b.saturation), names_site(a.rows, name), names_site(b.rows, name)
   require are_among(a.rows, b.rows, name, season, year)
   require are_among(b.rows, a.rows, name, season, year)
+  require a.saturation.rule is :every_reading or repeat_alike(a.rows, b.rows, name, season, year)
 
   spec one = assess(a.site(name), season, year, required)
   spec other = assess(b.site(name), season, year, required)
   claim one.days == other.days and one.verdict == other.verdict
+
+  prove every date: Date {
+    if is_in_season(season, year, date) {
+      readings_for(a.rows, name, date).is_empty() == readings_for(b.rows, name, date).is_empty()
+    }
+  }
+
+  prove every date: Date {
+    if is_in_season(season, year, date) {
+      day_in(a.rows, a.saturation, name, date) == day_in(b.rows, b.saturation, name, date)
+    }
+  } by {
+    a_mean_ignores_order(
+      readings_for(a.rows, name, date),
+      readings_for(b.rows, name, date),
+      a.saturation.max_depth,
+    )
+    cases a.saturation.rule
+  }
 }
 
 // Whether `later` has the readings of `first` for this site and season, and more only for days that
-// had none.
+// had none. In a mean, a repeat is one more reading.
 pub spec fn only_fills_gaps(
   first: [Row],
   later: [Row],
+  rule: DayRule,
   name: Str,
   season: Season,
   year: Year,
 ) -> Bool {
+  if rule is :daily_mean { return repeat_alike(first, later, name, season, year) }
   are_among(first, later, name, season, year) and every row in later {
     if is_reading_for(row, name, row.date) and is_in_season(season, year, row.date) {
       (any known in first { identical(known, row) })
@@ -135,11 +184,26 @@ pub proof fn late_rows_overturn_nothing(
 ) {
   require identical(first.saturation, later.saturation)
   require names_site(first.rows, name), names_site(later.rows, name)
-  require only_fills_gaps(first.rows, later.rows, name, season, year)
+  require only_fills_gaps(first.rows, later.rows, first.saturation.rule, name, season, year)
 
   spec was = assess(first.site(name), season, year, required)
   spec now = assess(later.site(name), season, year, required)
   claim was.verdict is :undetermined or now.verdict == was.verdict
+
+  prove every date: Date {
+    if is_in_season(season, year, date)
+        and day_in(first.rows, first.saturation, name, date) is not :missing {
+      day_in(first.rows, first.saturation, name, date)
+        == day_in(later.rows, later.saturation, name, date)
+    }
+  } by {
+    a_mean_ignores_order(
+      readings_for(first.rows, name, date),
+      readings_for(later.rows, name, date),
+      first.saturation.max_depth,
+    )
+    cases first.saturation.rule
+  }
 
   prove verdict.fills_in(now.days, was.days)
   verdict.late_readings_overturn_nothing(was.days, now.days, required)
@@ -211,7 +275,9 @@ pub proof fn late_rows_overturn_nothing_overall(
 ) {
   require identical(first.saturation, later.saturation)
   require names_site(first.rows, name), names_site(later.rows, name)
-  require every year in years { only_fills_gaps(first.rows, later.rows, name, season, year) }
+  require every year in years {
+    only_fills_gaps(first.rows, later.rows, first.saturation.rule, name, season, year)
+  }
 
   spec was = assess_years(first.site(name), season, years, required)
   spec now = assess_years(later.site(name), season, years, required)
@@ -241,4 +307,28 @@ pub proof fn the_table_has_the_reports_years(
   spec columns = sites.shared_years(season, chosen)
   claim every year in reported { columns.has(year) }
   claim chosen.is_empty() or columns == reported
+}
+
+// Rule 13. From the same rows and limit, means leave each saturated day saturated and the same days
+// missing. So they never cost a site a "met", or give it a "failed".
+pub proof fn means_take_nothing_away(
+  strict: Survey,
+  by_mean: Survey,
+  name: Str,
+  season: Season,
+  year: Year,
+  required: Required,
+) {
+  require strict.saturation.rule is :every_reading, by_mean.saturation.rule is :daily_mean
+  require identical(strict.saturation.max_depth, by_mean.saturation.max_depth)
+  require identical(strict.rows, by_mean.rows), names_site(strict.rows, name)
+
+  spec was = assess(strict.site(name), season, year, required)
+  spec now = assess(by_mean.site(name), season, year, required)
+  claim now.days.size == was.days.size and every at, day in was.days {
+    (day is not :wet or now.days[at] is :wet) and (day is :missing) == (now.days[at] is :missing)
+  }
+
+  claim was.verdict is not :met or now.verdict is :met
+  claim now.verdict is not :failed or was.verdict is :failed
 }

@@ -2,6 +2,7 @@
 import time { Date }
 import ./assessment
 import ./exact { value_of }
+import ./mean { Mean }
 import ./runs { Day }
 import ./season { Season, Year, is_in_season }
 import ./site { Saturation, Site }
@@ -20,6 +21,11 @@ pub type Survey {
   claim every name, record in @sites {
     every date: Date {
       record.has_row(date) == any row in @rows { row.site == name and row.date == date }
+    }
+  }
+  claim @saturation.rule is :every_reading or every name, record in @sites {
+    every date: Date {
+      sums_up(record.mean_on(date), readings_for(@rows, name, date), @saturation.max_depth)
     }
   }
 
@@ -66,9 +72,40 @@ pub spec fn total_depth(readings: [Row]) -> Int {
 
 // The mean is at most the limit when the total is at most the limit times the count.
 pub spec fn day_by_mean(readings: [Row], max_depth: F64) -> Day {
+  opaque
   if readings.is_empty() { return Day.missing }
   if any row in readings { row.reading is :dry_well } { return Day.dry }
   if total_depth(readings) <= readings.size * value_of(max_depth) { Day.wet } else { Day.dry }
+}
+
+// Whether `day` is the same as `was`, or is wet where that was dry.
+pub spec fn is_no_drier(day: Day, was: Day) -> Bool { day == was or day is :wet and was is :dry }
+
+// Whether `so_far` is what these readings come to, and isn't too deep unless one of them is.
+spec fn sums_up(so_far: Mean, readings: [Row], max_depth: F64) -> Bool {
+  opaque
+  match so_far {
+    :no_reading => readings.is_empty()
+    :dry_well => any row in readings { row.reading is :dry_well }
+    :excess(total) => not readings.is_empty()
+      and (every row in readings { row.reading is :depth(_) })
+      and total.value() == total_depth(readings) - readings.size * value_of(max_depth)
+      and (total.value() <= 0 or any row in readings { not is_saturated(row, max_depth) })
+  }
+}
+
+proof fn a_mean_gives_its_day(so_far: Mean, readings: [Row], max_depth: F64) {
+  about sums_up(so_far, readings, max_depth)
+  claim if sums_up(so_far, readings, max_depth) {
+    so_far.classify() == day_by_mean(readings, max_depth)
+  }
+}
+
+proof fn one_more_reading(so_far: Mean, readings: [Row], row: Row, max_depth: F64) {
+  require sums_up(so_far, readings, max_depth)
+  claim if so_far.including(row.reading, max_depth) returns next {
+    sums_up(next, if row.reading is :missing { readings } else { readings + [row] }, max_depth)
+  }
 }
 
 pub fn Survey.new(saturation: Saturation) -> Survey {
@@ -80,10 +117,44 @@ pub fn Survey.new(saturation: Saturation) -> Survey {
 pub fn Survey.add(edit self, row: Row) {
   claim identical(@rows, old @rows + [row]) and identical(@saturation, old @saturation)
 
+  prove every name: Text, date: Date {
+    is_reading_for(row, name, date)
+      or identical(readings_for(@rows + [row], name, date), readings_for(@rows, name, date))
+        and day_in(@rows + [row], @saturation, name, date) == day_in(@rows, @saturation, name, date)
+  }
+
   edit record = @sites.get_or_insert_by(row.site, () => Site())
   match @saturation.rule {
     :every_reading => record.add(row.date, row.reading.classify(@saturation.max_depth))
-    :daily_mean => record.add_to_mean(row.date, row.reading, @saturation.max_depth)
+    :daily_mean => {
+      spec earlier = readings_for(@rows, row.site, row.date)
+      prove every date: Date {
+        sums_up(record.mean_on(date), readings_for(@rows, row.site, date), @saturation.max_depth)
+      }
+
+      proof one_more_reading(record.mean_on(row.date), earlier, row, @saturation.max_depth)
+      record.add_to_mean(row.date, row.reading, @saturation.max_depth)
+      prove sums_up(
+        record.mean_on(row.date),
+        readings_for(@rows + [row], row.site, row.date),
+        @saturation.max_depth,
+      )
+      prove every date: Date {
+        sums_up(
+          record.mean_on(date),
+          readings_for(@rows + [row], row.site, date),
+          @saturation.max_depth,
+        )
+      }
+
+      prove every date: Date {
+        record.on(date) == day_in(@rows + [row], @saturation, row.site, date)
+      }
+    }
+  }
+
+  prove every date: Date {
+    record.on(date) == day_in(@rows + [row], @saturation, row.site, date)
   }
 
   @rows = proof_only(@rows + [row])
@@ -108,6 +179,10 @@ pub fn Survey.site(self, name: Str) -> read Site {
   require @sites.has(name)
   proved require names_site(@rows, name)
   claim every date: Date { result.on(date) == day_in(@rows, @saturation, name, date) }
+  claim every date: Date {
+    is_no_drier(result.on(date), day_by_every_reading(@rows, @saturation.max_depth, name, date))
+  }
+
   claim every date: Date {
     result.has_row(date) == any row in @rows { row.site == name and row.date == date }
   }
