@@ -1,7 +1,6 @@
 // The rules of NOTES.md, stated for a site's rows as they're read. There's no code here.
 import time { Date }
 import ./assessment { assess, assess_years }
-import ./exact
 import ./overall { YearsMet }
 import ./runs { Day, Kind }
 import ./season { Season, Year, is_in_season }
@@ -108,10 +107,6 @@ pub spec fn repeat_alike(
 
 proof fn a_mean_ignores_order(a: [Row], b: [Row], max_depth: F64) {
   claim if is_permutation(a, b) { day_by_mean(a, max_depth) == day_by_mean(b, max_depth) }
-
-  permutation_size(a, b)
-  permutation_has_same_items(a, b)
-  permutation_sum(a, b, row => if row.reading is :depth(depth) { exact.value_of(depth) } else { 0 })
 }
 
 // Rules 5 and 7. A site's season depends only on which readings it has. Their order makes no
@@ -202,10 +197,8 @@ pub proof fn late_rows_overturn_nothing(
       readings_for(later.rows, name, date),
       first.saturation.max_depth,
     )
-    cases first.saturation.rule
   }
 
-  prove verdict.fills_in(now.days, was.days)
   verdict.late_readings_overturn_nothing(was.days, now.days, required)
 }
 

@@ -66,7 +66,7 @@ pub spec fn readings_for(rows: [Row], name: Str, date: Date) -> [Row] {
   rows.filter(row => is_reading_for(row, name, date))
 }
 
-pub spec fn total_depth(readings: [Row]) -> Int {
+spec fn total_depth(readings: [Row]) -> Int {
   readings.sum(row => if row.reading is :depth(depth) { value_of(depth) } else { 0 })
 }
 
@@ -108,6 +108,11 @@ proof fn one_more_reading(so_far: Mean, readings: [Row], row: Row, max_depth: F6
   }
 }
 
+proof fn a_mean_is_no_drier(so_far: Mean, rows: [Row], max_depth: F64, name: Str, date: Date) {
+  require sums_up(so_far, readings_for(rows, name, date), max_depth)
+  claim is_no_drier(so_far.classify(), day_by_every_reading(rows, max_depth, name, date))
+}
+
 pub fn Survey.new(saturation: Saturation) -> Survey {
   claim result.rows.is_empty() and identical(result.saturation, saturation)
 
@@ -117,47 +122,43 @@ pub fn Survey.new(saturation: Saturation) -> Survey {
 pub fn Survey.add(edit self, row: Row) {
   claim identical(@rows, old @rows + [row]) and identical(@saturation, old @saturation)
 
+  // The row changes no day but its own.
+  spec after = @rows + [row]
   prove every name: Text, date: Date {
     is_reading_for(row, name, date)
-      or identical(readings_for(@rows + [row], name, date), readings_for(@rows, name, date))
-        and day_in(@rows + [row], @saturation, name, date) == day_in(@rows, @saturation, name, date)
+      or identical(readings_for(after, name, date), readings_for(@rows, name, date))
+        and day_in(after, @saturation, name, date) == day_in(@rows, @saturation, name, date)
   }
 
+  max_depth = @saturation.max_depth
   edit record = @sites.get_or_insert_by(row.site, () => Site())
   match @saturation.rule {
-    :every_reading => record.add(row.date, row.reading.classify(@saturation.max_depth))
+    :every_reading => record.add(row.date, row.reading.classify(max_depth))
     :daily_mean => {
+      // The site's means sum up its readings before this row, and so they do after it.
+      prove every date: Date {
+        sums_up(record.mean_on(date), readings_for(@rows, row.site, date), max_depth)
+      }
+
       spec earlier = readings_for(@rows, row.site, row.date)
+      proof one_more_reading(record.mean_on(row.date), earlier, row, max_depth)
+      record.add_to_mean(row.date, row.reading, max_depth)
+      prove sums_up(record.mean_on(row.date), readings_for(after, row.site, row.date), max_depth)
       prove every date: Date {
-        sums_up(record.mean_on(date), readings_for(@rows, row.site, date), @saturation.max_depth)
-      }
-
-      proof one_more_reading(record.mean_on(row.date), earlier, row, @saturation.max_depth)
-      record.add_to_mean(row.date, row.reading, @saturation.max_depth)
-      prove sums_up(
-        record.mean_on(row.date),
-        readings_for(@rows + [row], row.site, row.date),
-        @saturation.max_depth,
-      )
-      prove every date: Date {
-        sums_up(
-          record.mean_on(date),
-          readings_for(@rows + [row], row.site, date),
-          @saturation.max_depth,
-        )
+        sums_up(record.mean_on(date), readings_for(after, row.site, date), max_depth)
       }
 
       prove every date: Date {
-        record.on(date) == day_in(@rows + [row], @saturation, row.site, date)
+        record.on(date) == day_in(after, @saturation, row.site, date)
       }
     }
   }
 
   prove every date: Date {
-    record.on(date) == day_in(@rows + [row], @saturation, row.site, date)
+    record.on(date) == day_in(after, @saturation, row.site, date)
   }
 
-  @rows = proof_only(@rows + [row])
+  @rows = proof_only(after)
 }
 
 pub fn Survey.is_empty(self) -> Bool {
@@ -187,7 +188,16 @@ pub fn Survey.site(self, name: Str) -> read Site {
     result.has_row(date) == any row in @rows { row.site == name and row.date == date }
   }
 
-  @sites.get(name) else panic("a site that has a row has a record")
+  record = @sites.get(name) else panic("a site that has a row has a record")
+  prove every date: Date {
+    if @saturation.rule is :daily_mean {
+      is_no_drier(record.on(date), day_by_every_reading(@rows, @saturation.max_depth, name, date))
+    }
+  } by {
+    a_mean_is_no_drier(record.mean_on(date), @rows, @saturation.max_depth, name, date)
+  }
+
+  record
 }
 
 // Lists the years to report for one site, in order. `chosen` is empty unless the user named some.
