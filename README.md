@@ -30,6 +30,7 @@ The longest possible run is the one that the site would have if every missing da
 | `--start MM-DD`, `--end MM-DD` | The growing season's first and last days. It may cross New Year. |
 | `--depth DEPTH` | Water at this depth or nearer the surface is saturated. Use the logs' unit. |
 | `--days N` | How many saturated days in a row are required. |
+| `--daily-mean` | Optional. Judge each day by the mean of its readings, so that they needn't all be saturated. Overlapping downloads count twice in a mean. |
 | `--year YEAR` | Optional, and can be repeated. Report on this year for every site, or on a range such as `2015..2024`, with both ends included. A year that's named twice counts once. Without it, each site gets every year from its first row to its last. |
 | `--years-met K` | Optional, and needs `--year`. Also judge each site overall: it must meet K of the chosen years, which needn't be consecutive. |
 | `--table` | Optional. Print CSV in place of the report, with a row for each site. |
@@ -39,6 +40,21 @@ Name any number of logs, or `-` for standard input. The exit code is 0 for a rep
 verdicts, 1 for a mistake in a log, 2 for a wrong option or a file that can't be read, and 3 if the
 report couldn't be written, or 141 if its reader closed the pipe. A mistake in a log is given with its
 file and line, and nothing is reported.
+
+## The daily mean
+
+The water table dips each afternoon, so with an hourly logger one deep reading can end a run. With
+`--daily-mean`, a day is saturated when the mean of the site's depths for that date is `--depth` or
+less, and the report's heading says so. The table has no heading, so keep a note of which rule you used.
+
+- The mean isn't rounded. With a limit of 12, readings of 10 and 14 make a saturated day, and 12 and
+  12.008 don't.
+- Every reading weighs the same, whatever its time and whichever log has it. Standing water counts as
+  the negative number that it is.
+- **Overlapping downloads count twice in a mean,** as does any reading that's listed twice. That can
+  change a verdict, and isn't noticed, so remove the overlap first.
+- Missing readings are left out, and a day with none left is missing.
+- `dry` has no depth to average, so a day with a `dry` reading is not saturated, whatever else it has.
 
 ## Several years
 
@@ -82,8 +98,8 @@ and any case. Other columns are ignored, and rows may come in any order.
 - A blank depth, `NA` or `NaN` is a missing reading, just like a day with no row.
 - **Name your logger's code for no reading with `--missing`.** One that no shallow well could
   measure, such as -9999, is refused until you do, but a small one such as -99 passes for a depth.
-- **With several readings in one day,** the day is saturated only if all of them are. Missing ones
-  are left out, so a day is missing only when it has no reading at all.
+- **With several readings in one day,** the day is saturated only if all of them are, unless you
+  pass `--daily-mean`. Missing ones are left out, so a day is missing only when it has no reading at all.
 
 Three mistakes in a log aren't noticed, and each can give a wrong verdict:
 - **A log that's cut off inside its last depth** is read as it stands, so 45 may become 4 and make a
@@ -108,13 +124,21 @@ running out of memory.
 - Every row that's read is filed under its own site and date, and no other row is. A day counts as
   the rule for several readings says, and is missing exactly when it has no reading.
 
+**The daily mean**
+- With `--daily-mean`, and only then, a day is saturated exactly when it has a depth, has no `dry`, and
+  the exact mean of its depths is the limit or less. Each depth, and the limit, counts as the decimal
+  that the program would print for it.
+- The option never changes which days are missing. It never takes a saturated day away either, so it
+  never costs a season a "met" or gives it a "failed". That rests on a check that's made on every
+  depth as the program runs: its decimal is on the same side of the limit as the number that was read.
+
 **The verdicts,** in terms of those rows and the calendar
 - A season is "met" exactly when it has enough days in a row recorded as saturated, and "failed"
   exactly when it wouldn't even if every missing day had been wet. With no missing day, it's never
   undetermined.
 - More rows for days that had no reading never overturn a "met" or a "failed".
-- The order of the rows changes no verdict. Nor do repeated rows, blank readings, other sites' rows
-  or rows outside the season.
+- The order of the rows changes no verdict. Nor do blank readings, other sites' rows or rows outside
+  the season, or repeated rows unless you pass `--daily-mean`.
 - The gaps found for an undetermined season are exactly those with a day that could decide it. There
   is at least one, and they come whole, in order and once each.
 - The runs found are the longest that there are, and the earliest if several tie.
@@ -143,6 +167,8 @@ running out of memory.
 - That a good line is accepted, and that a bad time of day or a stray quote is noticed. The proofs
   would hold for a reader that refused every line.
 - Which spellings of a name count as one site.
+- That the decimal which goes into a mean is the one that was written, if that has up to 15
+  significant digits.
 - The text of the heading, how a year is named, and all of a section after its first line, including
   the counts, dates and years that it prints.
 - The table's header, and joining and quoting a row's cells.
@@ -150,11 +176,12 @@ running out of memory.
 
 The tests compare the whole report and the table with a plain model that has its own calendar, and
 with each other, on generated logs, for seasons of up to a year and those that touch February 29 or
-New Year. Verdicts, gaps and the days needed are compared with brute force for every season of up to
+New Year. The daily mean is compared with the model on a short season with many readings near the
+limit. Verdicts, gaps and the days needed are compared with brute force for every season of up to
 seven days, and overall verdicts for every record of three two-day seasons. Twelve kinds of bad line
 are each tried among generated good ones, and stray quotes are tried with the columns in any order.
-Each read of a log is made to fail in turn. Scripts run the built program on 1.3 million rows, on all
-9,999 years, and with its output on a full disk.
+Each read of a log is made to fail in turn. Scripts run the built program on 1.3 million rows, on a mean
+of half a million readings, on all 9,999 years, and with its output on a full disk.
 
 The limits on `--depth`, `--days`, `--year`, `--years-met` and a row's date are checked at run time,
 as they're read.
