@@ -116,21 +116,24 @@ These are proved for every input. They speak of runs that finish, so they don't 
 running out of memory.
 
 **Reading the logs**
-- No mistake is passed over. Once a line is found to be bad, or a log can't be read, nothing is
-  reported. Each CSV row after the header is either kept or refused, unless all its cells are blank.
+- Once a line is found to be bad, or a log can't be read, nothing is reported. Each CSV row after the
+  header is either kept or refused, unless all its cells are blank. The three mistakes above still
+  aren't noticed.
 - A row's site, date and depth come from the columns with those names. A reading is missing only if
   its cell is blank, `NA`, `NaN` or a `--missing` code, and no such code is ever taken for a depth.
   Nor is -999, with or without a fraction, or any number from 6999 up or from -6999 down.
-- Every row that's read is filed under its own site and date, and no other row is. A day counts as
-  the rule for several readings says, and is missing exactly when it has no reading.
+- Every row that's read is kept under its own site and date, and no row is made up. A day is missing
+  exactly when it has no reading.
+- Without `--daily-mean`, a day is saturated exactly when it has readings and each is a depth of
+  `--depth` or less.
 
 **The daily mean**
-- With `--daily-mean`, and only then, a day is saturated exactly when it has a depth, has no `dry`, and
-  the exact mean of its depths is the limit or less. Each depth, and the limit, counts as the decimal
-  that the program would print for it.
+- With `--daily-mean`, a day is saturated exactly when it has a depth, has no `dry`, and the unrounded
+  mean of the depths that were kept is `--depth` or less. That each row goes into the mean just once,
+  with the digits that were written (up to 15 significant ones), is only tested.
 - The option never changes which days are missing. It never takes a saturated day away either, so it
-  never costs a season a "met" or gives it a "failed". That rests on a check that's made on every
-  depth as the program runs: its decimal is on the same side of the limit as the number that was read.
+  never costs a season a "met" or gives it a "failed". That part rests on a check as the program runs:
+  it would stop if a depth were within the limit by one rule and beyond it by the other.
 
 **The verdicts,** in terms of those rows and the calendar
 - A season is "met" exactly when it has enough days in a row recorded as saturated, and "failed"
@@ -138,7 +141,7 @@ running out of memory.
   undetermined.
 - More rows for days that had no reading never overturn a "met" or a "failed".
 - The order of the rows changes no verdict. Nor do blank readings, other sites' rows or rows outside
-  the season, or repeated rows unless you pass `--daily-mean`.
+  the season. Without `--daily-mean`, nor do repeated rows.
 - The gaps found for an undetermined season are exactly those with a day that could decide it. There
   is at least one, and they come whole, in order and once each.
 - The runs found are the longest that there are, and the earliest if several tie.
@@ -148,13 +151,13 @@ running out of memory.
   when it would fall short even if every missing day of each had been wet.
 - More rows for days that had no reading, or for whole years of them, never overturn either.
 - The years found to matter are exactly the undetermined ones, with the fewest days needed first and
-  then the earliest. Each one's number is the fewest missing days in any long enough stretch of its
-  season that has no dry day, and is at least 1.
+  then the earliest. The days needed are the fewest missing ones that would have to have been wet for
+  that year to be met, and there is at least one.
 
 **The report and the table**
-- The report has one section for each site and year, in order, with `--years-met` an overall one after
-  each site's last, and nothing else but its heading. Each section's first line has its site, its year
-  and the verdict that was found.
+- The report is its heading and then one section for each site and year, in order. With `--years-met`,
+  an overall section follows each site's years. Each section's first line has its site, its year and
+  the verdict that was found.
 - The years are those in the ranges of `--year`, once each, or else those from the site's first row to
   its last, which include every season in which it has a row.
 - The table has its header and a row for each site, in the same order. It has every year that the
@@ -162,13 +165,11 @@ running out of memory.
   report, and the longest recorded runs and the number of years met.
 - Once the options are accepted, the exit code is 0 exactly when the whole report or table was written.
 
-**Where the proofs stop.** These are only tested:
+**Where the proofs stop.** These are only tested too:
 - Reading the options, opening the files that they name, and splitting those into lines and cells.
 - That a good line is accepted, and that a bad time of day or a stray quote is noticed. The proofs
   would hold for a reader that refused every line.
 - Which spellings of a name count as one site.
-- That the decimal which goes into a mean is the one that was written, if that has up to 15
-  significant digits.
 - The text of the heading, how a year is named, and all of a section after its first line, including
   the counts, dates and years that it prints.
 - The table's header, and joining and quoting a row's cells.
@@ -183,5 +184,5 @@ are each tried among generated good ones, and stray quotes are tried with the co
 Each read of a log is made to fail in turn. Scripts run the built program on 1.3 million rows, on a mean
 of half a million readings, on all 9,999 years, and with its output on a full disk.
 
-The limits on `--depth`, `--days`, `--year`, `--years-met` and a row's date are checked at run time,
-as they're read.
+That `--depth`, `--days`, `--year`, `--years-met` and each row's date are in range is checked as
+they're read.
