@@ -49,3 +49,52 @@ The first seven give a wrong or doubtful verdict with no warning.
 
 Also seen, and not worth a question: 12.00000000000000001 counts as 12, and a site called `=1+1` goes
 into the table unaltered, as the owner has ruled.
+
+## 2027-01-06, a second review, where the first didn't look
+
+**No bug found.** Question 9 comes nearest, since the gap is wider than README.md and NOTES.md say.
+
+### What was tried, on the built program
+- 30,000 logs with one to three bytes damaged. Each was refused with a line number, or gave the same
+  table as a separate CSV reader. Also 2,400 pairs of short lines with good dates, joined by stray quotes.
+- 400,000 means of neighboring floats and 17-digit ties, against exact fractions. All matched, and the
+  check that could stop the program never did.
+- 144,683 Unicode characters in names, composed and decomposed, through the table and back. 81 seasons
+  that start or end near February 29 or New Year, around 1900, 2000 and 2100. Rows at the 1 MiB limit.
+- Input that came a byte at a time, from a named pipe, a terminal or a connection that was reset. Slow
+  and non-blocking output, a file size limit one byte short, signals, and few file descriptors. No run
+  that was cut short ended with 0.
+- Odd file names, `-` twice, and about 60 ways to misspell an option or its value.
+- 1,000 sites over 30 years (8.8 million days) took 8 s and 0.9 GB, or 13 s and 1.9 GB with
+  `--daily-mean`. An unclosed quote before 1.5 million rows was refused at once, at its own line.
+
+### For the owner to decide
+Each was seen, and gave no warning. The examples are run as in the first review.
+
+9. **Should stray quotes be noticed when the dates are good?** README.md and NOTES.md say that it takes
+   both a bad date and a cell too few, but two cells too few can do. Under the header
+   `date,note,site,depth`, the lines `2024-05-01,"` and `2024-05-02,",A,5` put May 2's reading on May 1,
+   which is then "met". It's valid CSV, and NOTES.md's exact rule for refusing a cell lets it through.
+   See question 6.
+10. **Should a depth far above the ground be refused?** README.md says to convert a log that's measured
+    from the top of the pipe, but not to blank its codes first. Taking 30 off -999 makes -1029, which is
+    "met" even with `--missing -999`. So is -9999 turned from centimeters to inches (-3936.6), and -99.9
+    exported from a 32-bit float (-99.9000015258789), each with its code named.
+11. **Should a log that's nearly all negative get a warning?** One that counts upward is wet throughout:
+    water 45 below the ground, written as -45, is "met". README.md warns of it, but the program only
+    notices a negative `--depth`.
+12. **Should a date in the future be refused?** Readings of 5 and 40 fail, but if the 40's year is
+    mistyped as 2042, they're "met", and with `--year 2024` nothing shows that the row was there.
+13. **Should times in UTC get a warning?** 5 at `05:00:00-07:00` and 40 at `17:30:00-07:00` are "failed".
+    The same moments written in UTC are "met", since the afternoon's dip moves to May 2.
+14. **Should wells that share a name be averaged together?** Under `site,well,date,depth`, one well at 2
+    and another at 20 are "failed", but "met" with `--daily-mean`. Only NOTES.md says that they're one site.
+15. **Should a row that leaves off its last comma be able to hide a split number?** Under
+    `site,date,depth,note`, the row `A,2024-05-01,12,9` (for 12.9) is "met", and so is
+    `A,2024-05-01,1,250`. It can't be told from a note of 9 or 250. With the last comma, it's refused.
+16. **Should a run cross New Year when the season is the whole year?** With `--start 01-01 --end 12-31
+    --days 14`, a site that's wet only from December 25 to January 7 fails both years.
+17. **Should options that no site could meet be refused?** `--days 14` in a season of ten days fails
+    every site, as NOTES.md says. The report shows the season's length, but the table doesn't.
+18. **Should a log with only a header get a warning, when it's one of several?** It's passed over, so a
+    well whose download came out empty is absent from the report, where it might be "undetermined".
