@@ -897,3 +897,39 @@ test "a bad line stops the report under --daily-mean too" with scenarios {
     }
   })
 }
+
+const one_day = "--start 05-01 --end 05-01 --depth 12 --days 1"
+
+test "a log that's named twice is averaged in once" with scenarios {
+  expected = """
+    Growing season: 05-01 to 05-01
+    Saturated: depth to water of 12 or less, as the mean of the day's readings
+    Required: 1 saturated day
+
+    A, 2024: failed
+      Season                2024-05-01 (1 day)
+      Days                  0 saturated, 1 not saturated, 0 missing
+      Longest recorded run  none
+      Longest possible run  none
+
+    """
+
+  with_tool(() => {
+    scenarios.write_file("a.csv", "{header}A,2024-05-01,10\n")
+    scenarios.write_file("b.csv", "{header}A,2024-05-01,15\n")
+    expect run_command("{one_day} --daily-mean a.csv a.csv b.csv ./a.csv")
+      == CommandResult { stdout: expected }
+  })
+}
+
+test "a copy is another log, and a row with a missing reading is a row" with scenarios {
+  log = "site,date,depth,note\r\nA,2024-05-01,10,\"Saw frogs, newts, and 2\"\" of rain\"\r\n"
+  with_tool(() => {
+    scenarios.write_file("a.csv", log)
+    scenarios.write_file("copy/a.csv", log)
+    scenarios.write_file("b.csv", "{header}A,2024-05-01,15\n")
+    scenarios.write_file("c.csv", "{header}C,2024-05-01,\n")
+    expect run_command("{one_day} --daily-mean --table a.csv copy/a.csv b.csv c.csv")
+      == CommandResult { stdout: "site,2024,2024 run\nA,met,1\nC,undetermined,0\n" }
+  })
+}
