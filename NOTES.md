@@ -17,8 +17,10 @@ None.
 11. Names go into the table unaltered, apart from CSV's quotes, even if a spreadsheet could take one for a formula or a date.
 12. Without `--daily-mean`, a day is saturated only if all its readings are, and no answer depends on a mean.
 13. `--daily-mean` never takes a saturated day away, and never changes which days are missing.
+14. Naming a file again never changes the answer.
 
 ## Other rules
+- `-` is never taken for a file that's also named, so `a.csv - < a.csv` counts a.csv's readings twice. A path such as /dev/stdin that leads to an ordinary file is one more name for that file.
 - Water exactly at the depth limit counts: with a limit of 30, a reading of 30 is saturated.
 - With `--daily-mean`, a day is saturated when the mean of the site's depths for that date is `--depth` or less. Every reading weighs the same, one that's listed twice counts twice, and standing water counts as a negative number. Missing readings are left out, and a day with a `dry` reading is not saturated.
 - The mean is exact, in decimal: with a limit of 0.15, readings of 0.1 and 0.2 make a saturated day. But a depth or a limit with more than 15 significant digits may be rounded as it's read, with or without `--daily-mean`, so 12.00000000000000001 is 12.

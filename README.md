@@ -41,6 +41,9 @@ verdicts, 1 for a mistake in a log, 2 for a wrong option or a file that can't be
 report couldn't be written, or 141 if its reader closed the pipe. A mistake in a log is given with its
 file and line, and nothing is reported.
 
+A file counts once, however often it's named, whether by the same path, another path, a symbolic link
+or a hard link. A copy is another log. Standard input and pipes are read each time they're named.
+
 ## The daily mean
 
 The water table dips each afternoon, so with an hourly logger one deep reading can end a run. With
@@ -116,6 +119,8 @@ These are proved for every input. They speak of runs that finish, so they don't 
 running out of memory.
 
 **Reading the logs**
+- Every log that's named is read, and names that were found to lead to one file are read just once
+  between them. Finding which file a name leads to is only tested.
 - Once a line is found to be bad, or a log can't be read, nothing is reported. Each CSV row after the
   header is either kept or refused, unless all its cells are blank. The three mistakes above still
   aren't noticed.
@@ -181,8 +186,9 @@ New Year. The daily mean is compared with the model on a short season with many 
 limit. Verdicts, gaps and the days needed are compared with brute force for every season of up to
 seven days, and overall verdicts for every record of three two-day seasons. Twelve kinds of bad line
 are each tried among generated good ones, and stray quotes are tried with the columns in any order.
-Each read of a log is made to fail in turn. Scripts run the built program on 1.3 million rows, on a mean
-of half a million readings, on all 9,999 years, and with its output on a full disk.
+Each read of a log is made to fail in turn. Files are named by generated mixes of paths and links.
+Scripts run the built program on 1.3 million rows, on a mean of half a million readings, on all 9,999
+years, on 5,000 logs, on named pipes, and with its output on a full disk.
 
 That `--depth`, `--days`, `--year`, `--years-met` and each row's date are in range is checked as
 they're read.

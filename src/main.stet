@@ -2,6 +2,7 @@
 import cli
 import io
 import system
+import ./log_file { FileId, LogFile }
 import ./overall { YearsMet }
 import ./report
 import ./season { MonthDay, Season, YearRange, years_in }
@@ -63,7 +64,7 @@ claim before Survey.add(_, row) {
 // Only the report and the help go to standard output.
 claim never uses Stdout except [print_report, cli.read, cli.report]
 
-fn read_log(edit sites: Survey, log: cli.FileOrDash, missing_codes: [F64]) {
+fn read_log(edit sites: Survey, log: LogFile, missing_codes: [F64]) {
   // Every row that the parser returns is filed, and no mistake is passed over.
   claim if succeeds {
     well_log.Parser.add_line never failed and well_log.Parser.finish returned _
@@ -88,7 +89,7 @@ fn read_log(edit sites: Survey, log: cli.FileOrDash, missing_codes: [F64]) {
   }
 
   var parser = well_log.Parser(missing_codes)
-  io.reader_or_stdin(log.path()).each_line(line => {
+  io.reader_or_stdin(log.name.path()).each_line(line => {
     claim if succeeds {
       any well_log.Parser.add_line(_, given) returned _ { given == line }
     }
@@ -99,16 +100,28 @@ fn read_log(edit sites: Survey, log: cli.FileOrDash, missing_codes: [F64]) {
   parser.finish()
 }
 
+spec fn was_read(log: LogFile) -> Bool {
+  any read_log(_, read, _) returned _ { identical(read, log) or read.is_same_file(log) }
+}
+
 fn read_logs(options: Options) -> Survey {
   claim if succeeds {
-    read_log never failed and read_log.calls.size == options.logs.size
+    read_log never failed and read_log.calls.size <= options.logs.size
   }
 
+  // Only what was named is read, and no file is read twice.
+  claim before read_log(_, log, codes) {
+    identical(codes, options.missing)
+      and (any log_file.look_up(names) returned found {
+        identical(names, options.logs) and any named in found { identical(named, log) }
+      })
+      and every read_log(_, earlier, _) returned _ { not earlier.is_same_file(log) }
+  }
+
+  // Each log is read, under its own name or another for the same file.
   claim if succeeds {
-    every log in options.logs {
-      any read_log(_, name, codes) returned _ {
-        identical(name, log) and identical(codes, options.missing)
-      }
+    any log_file.look_up(names) returned found {
+      identical(names, options.logs) and every log in found { was_read(log) }
     }
   }
 
@@ -124,10 +137,22 @@ fn read_logs(options: Options) -> Survey {
     }
   }
 
-  var sites = Survey(options.saturation())
-  for log in options.logs {
+  logs = log_file.look_up(options.logs) catch e { fail Failure.read_failed("{e}") }
+  var sites = Survey(options.saturation()), files_read = Set<FileId>()
+  for at, log in logs {
+    invariant every file in files_read {
+      any read_log(_, earlier, _) returned _ { earlier.file == file }
+    }
+
+    invariant every read_log(_, earlier, _) returned _ {
+      if earlier.file is some(file) { files_read.has(file) }
+    }
+
+    invariant every done in logs[..at] { was_read(done) }
+
+    if log.file is some(file) and not files_read.add(file) { continue }
     read_log(edit sites, log, options.missing) catch e {
-      name = if log.file() is none { "standard input" } else { log.text() }
+      name = if log.name.file() is none { "standard input" } else { log.name.text() }
       fail match e {
         BadLog(bad) => Failure.bad_log("{name}, line {bad.line}: {bad.problem.message()}")
         io.Error(reason) => Failure.read_failed("{reason}")

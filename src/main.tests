@@ -935,7 +935,7 @@ test "a copy is another log, and a row with a missing reading is a row" with sce
   })
 }
 
-type LogFile = first | copy_of_first | second
+type Download = first | copy_of_first | second
 
 // The ways to name a file. Each is what comes before the file's own name.
 table Route   | prefix: Str {
@@ -953,7 +953,7 @@ fn make_routes() {
   scenarios.main_host().edit_disk(disk => {
     with Fs, Disk, FileInfo, FileControl = edit disk {
       file_details.make_symlink("logs", "shortcut")
-      for file in LogFile.all {
+      for file in Download.all {
         real = system.any_path("logs/{file.name}")
         soft = system.any_path("soft-{file.name}")
         file_details.make_symlink(real, soft)
@@ -967,7 +967,7 @@ fn make_routes() {
 }
 
 test "each file that's named counts exactly once, however it's named" (
-  namings: List<(Route, LogFile)>,
+  namings: List<(Route, Download)>,
 ) with scenarios {
   // Standard input has a depth of 12 + n for each site n, and a file has 11. So site n is met
   // exactly when n or more files were averaged in.
@@ -984,5 +984,16 @@ test "each file that's named counts exactly once, however it's named" (
     make_routes()
     expect run_command("{one_day} --daily-mean --table {logs}-", input: input)
       == CommandResult { stdout: "site,2024,2024 run\n{expected.join("\n")}\n" }
+  })
+}
+
+test "the first log that can't be used is the one that's reported" with scenarios {
+  with_tool(() => {
+    scenarios.write_file("good", "{header}A,2024-05-01,1\n")
+    scenarios.write_file("bad", "{header}A,2024-05-01\n")
+    scenarios.main_host().edit_disk(disk => disk.denied = ["locked"])
+    expect run_command("{one_day} good ./bad bad {each("absent", "locked", "x".repeat(300))}")
+      == refusal(1, "./bad, line 2: the row has 2 cells, but the header has 3")
+    expect run_command("{one_day} good good locked bad") == refusal(2, `"locked": access is denied`)
   })
 }
