@@ -997,3 +997,23 @@ test "the first log that can't be used is the one that's reported" with scenario
     expect run_command("{one_day} good good locked bad") == refusal(2, `"locked": access is denied`)
   })
 }
+
+const open_quote =
+  "a quote isn't closed on this line: look for a stray quote, or put the note on one line"
+
+const stray_cr = "a CR isn't followed by an LF: look for a stray quote, or put the note on one line"
+
+test "a cell with a line break is refused, at the line where its row starts" with scenarios {
+  noted = "site,date,depth,note\n"
+  (log, line_number, message) = each(
+    ("{noted}A,2024-05-01,5,\"\nA2024-05-01,40,\"\n", 2, open_quote),
+    ("date,note,site,depth\n2024-05-01,\"\n2024-05-02,\",A,5\n", 2, open_quote),
+    ("{noted}A,2024-05-01,5,\nB,2024-05-01,5,\"Checked the well\nCap was loose\"\n", 3, open_quote),
+    ("{noted}A,2024-05-01,5,\"\rA,2024-05-01,40,\"\n", 2, stray_cr),
+  )
+  with_tool(() => {
+    scenarios.write_file("wells.csv", log)
+    expect run_command("{one_day} wells.csv")
+      == refusal(1, "wells.csv, line {line_number}: {message}")
+  })
+}
