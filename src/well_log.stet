@@ -108,6 +108,9 @@ pub fn Parser.add_line(edit self, line: [u8]) -> Row? {
     }
   }
 
+  // No line is ever taken for part of another row, since none leaves a row open for the next.
+  claim if succeeds { not @rows.is_mid_row() }
+
   claim if succeeds and result is some(row) {
     @columns is some(columns) and spells(@rows.row, columns, @missing_codes, row)
   }

@@ -157,6 +157,48 @@ test "stray quotes never make a good row and any other into one" (seed: u64) {
   expect rows_of("{columns.join(",")}\n{opening}\n{closing}") fails BadLog { .. }
 }
 
+table Scrap | text: Str {
+  word      | "frogs"
+  space     | " "
+  comma     | ","
+  quote     | `"`
+  whole_row | "A,2024-05-02,99,"
+  line_feed | "\n"
+  cr        | "\r"
+}
+
+test "a quoted cell is refused exactly when it has a line break, wherever it is" (
+  scraps: List<Scrap>,
+) {
+  note = scraps.map(scrap => scrap.text).join("")
+  cell = "\"{note.replace(`"`, `""`)}\""
+  (log, line_number) = each(
+    ("site,date,depth,{cell}\nA,2024-05-01,1,", 1),
+    ("site,date,depth,note\nA,2024-05-01,1,{cell}", 2),
+    ("note,site,date,depth\r\n\r\n{cell},A,2024-05-01,1\r\n", 3),
+    ("date,note,site,depth\n2024-05-01,{cell},A,1", 2),
+  )
+  if note.has('\n') or note.has('\r') {
+    expect complaint(log).starts_with("{line_number}: ")
+    expect complaint(log).ends_with("look for a stray quote, or put the note on one line")
+  } else {
+    expect rows_of(log) == [row_of("A,2024-05-01,1")]
+  }
+}
+
+// Spaces around a cell are ignored, and so is a row of blank cells, but these aren't spaces.
+test "a line break is refused at the edge of a cell too" {
+  gap = each("\n", "\r", "\r\n")
+  row = each(
+    "\"A{gap}\",2024-05-01,1",
+    "A,\"{gap}2024-05-01\",1",
+    "A,2024-05-01,\"{gap}\"",
+    "\"{gap}\",,",
+  )
+  found = complaint("site,date,depth\n{row}\nA,2024-05-02,1")
+  expect found.starts_with("2: ") and found.ends_with("put the note on one line")
+}
+
 // Each of these can be typed in two ways, which print the same.
 table Glyph     | plain: Str  | twin: Str {
   accented      | "é"         | "e\u{301}"
