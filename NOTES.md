@@ -18,6 +18,7 @@ None.
 12. Without `--daily-mean`, a day is saturated only if all its readings are, and no answer depends on a mean.
 13. `--daily-mean` never takes a saturated day away, and never changes which days are missing.
 14. Naming a file again never changes the answer.
+15. No line of a log is ever taken for part of another row.
 
 ## Other rules
 - `-` is never taken for a file that's also named, so `a.csv - < a.csv` counts a.csv's readings twice. A path such as /dev/stdin that leads to an ordinary file is one more name for that file.
@@ -32,7 +33,6 @@ None.
 - A log needn't end with a line break, so one that was cut off inside its last depth is read as it stands.
 - `dry` always counts as not saturated, however shallow the well is.
 - "Marsh" and "marsh" are two sites, and each is judged on its own rows.
-- A note may take several lines. So a line between stray quotes can pass for part of one, if the joined lines have both a bad date and a cell too few.
 - Sites are listed by name, in byte order, and then by year. Wells that share a name are one site. Names must match exactly, apart from what can't be seen: spaces around them, the kind of space inside them, zero-width spaces, soft hyphens, and whether an accent was typed as a character of its own.
 - A reading belongs to the date that's written. Its time may be H:MM or H:MM:SS, and an offset may follow the seconds, but nothing is converted between time zones.
 - Dates must be in the years 0001 to 9998.
@@ -42,7 +42,6 @@ None.
 - Of equally long runs, the earliest is shown. A gap is shown whole, as far as the season's edges, even if only some of its days matter.
 - A depth of 6999 or more, above or below the ground, is taken for a logger's code for no reading, and so is -999 with or without a fraction. It's refused unless `--missing` names it, even if it's a true depth in millimeters.
 - A negative `--depth` is refused, and so are logs that have no rows between them.
-- A quoted cell with a line break is refused if two of its row's lines each have as many commas as a whole row, or if it has two commas and a date by itself between commas or line breaks. That's what two ditto marks (") make of the rows between them, which would otherwise be lost.
 - A row of more than 1 MiB is refused.
 - Blank lines, and rows of nothing but commas, are ignored.
 - `--year` takes a year or a range such as `2015..2024`, whose ends are both included and may be equal. Each end is from 0 to 9998, and a range that runs backward is refused. A year that's named twice counts once.

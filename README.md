@@ -94,6 +94,9 @@ and any case. Other columns are ignored, and rows may come in any order.
     Oak Rise,2024-05-03,
     Oak Rise,2024-05-04,dry
 
+- **No cell may hold a line break** (a line feed or a carriage return), even in quotes, in the header
+  or in a column that's ignored. Nothing can tell such a note from rows lost between two stray quotes,
+  so the log is refused. Put each note on one line. Lines may end in LF or CRLF.
 - **Depth is measured down from the ground's surface,** so standing water is negative. Convert a log
   that's measured from the top of the pipe, or that counts upward, before you use it.
 - `dry` means that the well had no water, and counts as not saturated. If a well is shallower than
@@ -104,14 +107,11 @@ and any case. Other columns are ignored, and rows may come in any order.
 - **With several readings in one day,** the day is saturated only if all of them are, unless you
   pass `--daily-mean`. Missing ones are left out, so a day is missing only when it has no reading at all.
 
-Three mistakes in a log aren't noticed, and each can give a wrong verdict:
+Two mistakes in a log aren't noticed, and each can give a wrong verdict:
 - **A log that's cut off inside its last depth** is read as it stands, so 45 may become 4 and make a
   "met". Check the last line of a log whose download or copy was interrupted.
 - **Names that differ only in case,** such as `Marsh` and `marsh`, are two sites, and each is judged
   without the other's rows. Look for such twins in the report.
-- **Stray quotes can still hide a line.** To CSV, all that lies between two ditto marks (`"`) is one
-  cell, just like a note of several lines. Such a log is usually refused, but if the joined lines
-  have both a bad date and a cell too few, one can pass for part of a note, and its reading is lost.
 
 ## What's proved, and what's tested
 
@@ -121,9 +121,10 @@ running out of memory.
 **Reading the logs**
 - Every log that's named is read, and names that were found to lead to one file are read just once
   between them. Finding which file a name leads to is only tested.
-- Once a line is found to be bad, or a log can't be read, nothing is reported. Each CSV row after the
-  header is either kept or refused, unless all its cells are blank. The three mistakes above still
+- Once a line is found to be bad, or a log can't be read, nothing is reported. Each line after the
+  header is either kept as a row or refused, unless it has only blank cells. The mistakes above still
   aren't noticed.
+- No line is ever taken for part of another row.
 - A row's site, date and depth come from the columns with those names. A reading is missing only if
   its cell is blank, `NA`, `NaN` or a `--missing` code, and no such code is ever taken for a depth.
   Nor is -999, with or without a fraction, or any number from 6999 up or from -6999 down.
@@ -172,8 +173,8 @@ running out of memory.
 
 **Where the proofs stop.** These are only tested too:
 - Reading the options, opening the files that they name, and splitting those into lines and cells.
-- That a good line is accepted, and that a bad time of day or a stray quote is noticed. The proofs
-  would hold for a reader that refused every line.
+- That a good line is accepted, and that a bad time of day or a carriage return in a cell is noticed.
+  The proofs would hold for a reader that refused every line.
 - Which spellings of a name count as one site.
 - The text of the heading, how a year is named, and all of a section after its first line, including
   the counts, dates and years that it prints.
@@ -184,8 +185,9 @@ The tests compare the whole report and the table with a plain model that has its
 with each other, on generated logs, for seasons of up to a year and those that touch February 29 or
 New Year. The daily mean is compared with the model on a short season with many readings near the
 limit. Verdicts, gaps and the days needed are compared with brute force for every season of up to
-seven days, and overall verdicts for every record of three two-day seasons. Twelve kinds of bad line
+seven days, and overall verdicts for every record of three two-day seasons. Fifteen kinds of bad line
 are each tried among generated good ones, and stray quotes are tried with the columns in any order.
+Generated notes, with and without line breaks, are tried in the header and in rows.
 Each read of a log is made to fail in turn. Files are named by generated mixes of paths and links.
 Scripts run the built program on 1.3 million rows, on a mean of half a million readings, on all 9,999
 years, on 5,000 logs, on named pipes, and with its output on a full disk.

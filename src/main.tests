@@ -8,6 +8,12 @@ const example: [u8] = embed "../example/wells.csv"
 const example_report: [u8] = embed "../example/report.txt"
 const header = "site,date,depth\n"
 const three_days = "--start 05-01 --end 05-03 --depth 30 --days 3"
+const one_day = "--start 05-01 --end 05-01 --depth 12 --days 1"
+
+const open_quote =
+  "a quote isn't closed on this line: look for a stray quote, or put the note on one line"
+
+const stray_cr = "a CR isn't followed by an LF: look for a stray quote, or put the note on one line"
 
 fn with_tool(scene: fn()) { scenarios.run(main, autostart: false, files: [], scene) }
 
@@ -118,27 +124,30 @@ test "a less usual code doesn't decide a verdict either" with scenarios {
 }
 
 // Lines that can't be read, in a log whose columns are site, date, depth and notes.
-table BadLine | text: Str            | message: Str {
-  no_site     | " ,2024-05-02,1,"    | "the site's name is blank or has a control character"
-  only_a_note | ",,,lost"            | "the site's name is blank or has a control character"
-  no_date     | "A,,1,"              | `"" isn't a date such as 2024-05-01 or 2024-05-01 06:30`
-  bad_day     | "A,2024-02-30,,"     | `"2024-02-30" isn't a date such as 2024-05-01 or 2024-05-01 06:30`
-  header      | "site,date,depth,"   | `"date" isn't a date such as 2024-05-01 or 2024-05-01 06:30`
-  bad_depth   | "A,1999-01-01,?,"    | `"?" isn't a depth: write a number, dry, or nothing if it's missing`
-  comment     | "# recalibrated"     | "the row has 1 cell, but the header has 4"
-  cut_short   | "A,2024-05-02,1"     | "the row has 3 cells, but the header has 4"
-  extra_cell  | "A,2024-05-02,1,5,"  | "the row has 5 cells, but the header has 4"
-  inch_mark   | `A,2024-05-02,1",`   | "an unquoted cell contains a quote"
-  after_quote | `A,2024-05-02,"1"5,` | "there's text after a cell's closing quote"
-  bare_cr     | "A,2024-05-02,1,\rB" | "a CR isn't followed by an LF"
+table BadLine | text: Str                         | message: Str {
+  no_site     | " ,2024-05-02,1,"                 | "the site's name is blank or has a control character"
+  only_a_note | ",,,lost"                         | "the site's name is blank or has a control character"
+  no_date     | "A,,1,"                           | `"" isn't a date such as 2024-05-01 or 2024-05-01 06:30`
+  bad_day     | "A,2024-02-30,,"                  | `"2024-02-30" isn't a date such as 2024-05-01 or 2024-05-01 06:30`
+  header      | "site,date,depth,"                | `"date" isn't a date such as 2024-05-01 or 2024-05-01 06:30`
+  bad_depth   | "A,1999-01-01,?,"                 | `"?" isn't a depth: write a number, dry, or nothing if it's missing`
+  comment     | "# recalibrated"                  | "the row has 1 cell, but the header has 4"
+  cut_short   | "A,2024-05-02,1"                  | "the row has 3 cells, but the header has 4"
+  extra_cell  | "A,2024-05-02,1,5,"               | "the row has 5 cells, but the header has 4"
+  inch_mark   | `A,2024-05-02,1",`                | "an unquoted cell contains a quote"
+  after_quote | `A,2024-05-02,"1"5,`              | "there's text after a cell's closing quote"
+  bare_cr     | "A,2024-05-02,1,\rB"              | stray_cr
+  quoted_cr   | "A,2024-05-02,1,\"\rB\""          | stray_cr
+  ditto_mark  | `A,2024-05-02,1,"`                | open_quote
+  long_note   | "B,2024-05-02,dry,\"pipe\nbent\"" | open_quote
 }
 
-// Each of these is read without complaint, and the last takes two lines.
+// Each of these is read without complaint.
 table GoodLine | text: Str {
   reading      | "A,2024-05-01,1,"
   blank        | ""
   commas       | ",,,"
-  long_note    | "B,2024-05-02,dry,\"pipe\nbent\""
+  quoted_note  | `B,2024-05-02,dry,"2"" pipe, bent"`
 }
 
 test "a bad line is named and stops the report, whatever is around it" (
@@ -149,7 +158,7 @@ test "a bad line is named and stops the report, whatever is around it" (
   ending = if has_crlf { "\r\n" } else { "\n" }
   top = "site,date,depth,notes{ending}" + above.map(line => "{line.text}{ending}").join("")
   bottom = below.map(line => "{ending}{line.text}").join("")
-  line_number = 2 + above.size + above.count(line => line is :long_note)
+  line_number = 2 + above.size
   with_tool(() => {
     scenarios.write_file("good", "{header}A,2024-05-01,1\n")
     for bad in BadLine.all {
@@ -163,7 +172,7 @@ test "a log that's cut off in a quote, or isn't UTF-8, is refused" with scenario
   good = "{header}A,2024-05-01,1\n"
   with_tool(() => {
     expect run_command("{three_days} -", input: "{good}A,2024-05-02,\"1")
-      == refusal(1, "standard input, line 3: a quote isn't closed")
+      == refusal(1, "standard input, line 3: {open_quote}")
     expect run_command("{three_days} -", input: concat([good, "R", [0xed], "o,2024-05-02,1\n"]))
       == refusal(1, "standard input, line 3: the data isn't valid UTF-8")
   })
@@ -899,8 +908,6 @@ test "a bad line stops the report under --daily-mean too" with scenarios {
   })
 }
 
-const one_day = "--start 05-01 --end 05-01 --depth 12 --days 1"
-
 test "a log that's named twice is averaged in once" with scenarios {
   expected = """
     Growing season: 05-01 to 05-01
@@ -997,11 +1004,6 @@ test "the first log that can't be used is the one that's reported" with scenario
     expect run_command("{one_day} good good locked bad") == refusal(2, `"locked": access is denied`)
   })
 }
-
-const open_quote =
-  "a quote isn't closed on this line: look for a stray quote, or put the note on one line"
-
-const stray_cr = "a CR isn't followed by an LF: look for a stray quote, or put the note on one line"
 
 test "a cell with a line break is refused, at the line where its row starts" with scenarios {
   noted = "site,date,depth,note\n"

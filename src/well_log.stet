@@ -10,7 +10,6 @@ pub data BadLog { line: Int, problem: Problem }
 
 pub type Problem =
   | not_csv(csv.ErrorKind)
-  | swallowed_row
   | no_header
   | missing_column(Text)
   | repeated_column(Text)
@@ -20,10 +19,13 @@ pub type Problem =
   | bad_depth(Text)
   | undeclared_code(F64)
 
+const line_break_advice = "look for a stray quote, or put the note on one line"
+
 pub fn Problem.message(self) -> Text {
   match self {
+    :not_csv(:unclosed_quote) => "a quote isn't closed on this line: {line_break_advice}"
+    :not_csv(:bare_cr) => "a CR isn't followed by an LF: {line_break_advice}"
     :not_csv(kind) => "{kind.message()}"
-    :swallowed_row => "a quoted cell runs on into another row: look for a stray \" or a ditto mark"
     :no_header => "the log is empty, and needs a header such as site,date,depth"
     :missing_column(name) => "the header has no column called {name}"
     :repeated_column(name) => "the header has two columns called {name}"
@@ -94,9 +96,9 @@ pub fn Parser.new(missing_codes: [F64] = []) -> Parser {
   Parser { rows: csv.line_reader(','), missing_codes }
 }
 
-// Returns the row that this line completes, if there is one.
+// Returns this line's row, if it has one.
 pub fn Parser.add_line(edit self, line: [u8]) -> Row? {
-  // A line gives a row or a failure, unless it's blank, the header or the start of a longer row.
+  // A line gives a row or a failure, unless it's blank or the header.
   claim if succeeds {
     any csv.LineReader.add_line(_, given) returned outcome {
       given == line and match outcome {
@@ -121,48 +123,37 @@ pub fn Parser.add_line(edit self, line: [u8]) -> Row? {
     is_header(@rows.row, columns)
   }
 
-  match @rows.add_line(line) {
-    :need_input => none
-    :invalid(kind) => fail BadLog { line: @rows.error_line(), problem: :not_csv(kind) }
-    :row => @read_cells() catch problem { fail BadLog { line: @rows.line, problem } }
-  }
-}
-
-// Fails if the log stops before its header or in the middle of a row.
-pub fn Parser.finish(edit self) {
-  claim if succeeds {
-    @columns is not none
-      and any csv.LineReader.end(_) returned outcome { outcome is not :invalid(_) }
-  }
-
-  if @rows.end() is :invalid(kind) {
+  outcome = @rows.add_line(line)
+  if outcome is :invalid(kind) {
     fail BadLog { line: @rows.error_line(), problem: :not_csv(kind) }
   }
+
+  // CSV lets a quoted cell hold line breaks, but nothing can tell such a note from the rows between
+  // two stray quotes.
+  if @rows.is_mid_row() {
+    fail BadLog { line: @rows.line, problem: :not_csv(:unclosed_quote) }
+  }
+
+  if outcome is :need_input { return none }
+  @read_cells() catch problem { fail BadLog { line: @rows.line, problem } }
+}
+
+// Fails if the log stops before its header.
+pub fn Parser.finish(self) {
+  claim if succeeds { @columns is not none }
 
   if @columns is none { fail BadLog { line: 1, problem: :no_header } }
 }
 
 fn Parser.read_cells(edit self) -> Row? {
+  // The CSV reader only refuses a CR outside quotes.
+  if @rows.row.any(cell => cell.has('\r')) { fail Problem.not_csv(:bare_cr) }
+
   // A spreadsheet saves an empty row as commas.
   if @rows.row.all(cell => cell.is_blank()) { return none }
-  if hides_a_row(@rows.row) { fail Problem.swallowed_row }
   if @columns is some(columns) { return read_row(@rows.row, columns, @missing_codes) }
   @columns = read_header(@rows.row)
   none
-}
-
-// To CSV, all that lies between two ditto marks is one cell, and in a column that's ignored it
-// would vanish. The row in there may have a mistake, so its length or its date gives it away.
-fn hides_a_row(cells: [Text]) -> Bool {
-  if not cells.any(cell => cell.has('\n')) { return false }
-  full_lines = cells.join(",").lines().count(line => line.count(",") >= cells.size - 1)
-  full_lines > 1 or cells.any(cell => cell.has('\n') and holds_a_reading(cell))
-}
-
-// Whether `cell` has a date by itself, and enough commas for a site and a depth as well.
-fn holds_a_reading(cell: Str) -> Bool {
-  cell.count(",") >= 2
-    and cell.replace("\n", ",").split(',').any(piece => read_date(unicode.trim(piece)) is not none)
 }
 
 fn read_header(cells: [Text]) -> Columns {

@@ -11,6 +11,9 @@ fn rows_of(text: Str) -> List<Row> {
   rows
 }
 
+const open_quote =
+  "a quote isn't closed on this line: look for a stray quote, or put the note on one line"
+
 fn row_of(line: Str) -> Row { rows_of("site,date,depth\n{line}")[0] }
 
 fn complaint(text: Str) -> Text {
@@ -20,7 +23,7 @@ fn complaint(text: Str) -> Text {
 
 test "columns are found by name, in a log as a spreadsheet saves it" {
   text =
-    "\u{feff}Depth, Notes ,DATE, Site\r\n12.5,\"wet,\nmuddy\",2024-05-01, Río Seco \r\n,,,\r\n\r\n"
+    "\u{feff}Depth, Notes ,DATE, Site\r\n12.5,\"wet, muddy\",2024-05-01, Río Seco \r\n,,,\r\n\r\n"
   expect rows_of(text)
     == [Row { site: "Río Seco", date: date("2024-05-01"), reading: :depth(12.5) }]
 }
@@ -84,8 +87,9 @@ test "each other mistake is reported with its line" {
   expect complaint("site,date,depth,Depth") == "1: the header has two columns called depth"
   expect complaint("{header}\nA,2024-05-01,30,5") == "3: the row has 4 cells, but the header has 3"
   expect complaint("{header}A,2024-05-01") == "2: the row has 2 cells, but the header has 3"
-  expect complaint("{header}\"A,2024-05-01,1\nA,2024-05-02,1") == "2: a quote isn't closed"
-  expect complaint("{header}{each(" ", "A\u{1b}", "é\tB", "\"A\nB\"")},2024-05-01,1")
+  expect complaint("{header}\"A,2024-05-01,1\nA,2024-05-02,1") == "2: {open_quote}"
+  expect complaint("{header}\"A\nB\",2024-05-01,1") == "2: {open_quote}"
+  expect complaint("{header}{each(" ", "A\u{1b}", "é\tB")},2024-05-01,1")
     == "2: the site's name is blank or has a control character"
 }
 
@@ -97,28 +101,24 @@ test "a row that a stray quote would swallow is never lost" {
     "date,notes,site,depth\n2024-05-01,\",A,99\n2024-05-02 6:30,\",A,1",
     "site,date,depth,notes\nA,2024-05-01,1,\"new\nA, 2024-05-02 ,99,\nA,2024-05-03,1,pipe 6\"",
   )
-  expect complaint(log)
-    == `2: a quoted cell runs on into another row: look for a stray " or a ditto mark`
+  expect complaint(log) == "2: {open_quote}"
 }
 
 test "nor is one that has a mistake of its own" {
   swallowed = each("A,5/2/2024,99,", "A,2024-05-02 24:00,99,", "A,,99,", "A,2024-05-02,99")
-  expect rows_of("site,date,depth,notes\nA,2024-05-02,1,\"\n{swallowed}\"") fails BadLog {
-    line: 2,
-    problem: :swallowed_row,
-  }
+  expect complaint("site,date,depth,notes\nA,2024-05-02,1,\"\n{swallowed}\"") == "2: {open_quote}"
 }
 
 test "nor is one that the header would swallow" {
-  expect rows_of("site,date,depth,\"\nA,2024-05-01,99,\"\nA,2024-05-02,1,") fails BadLog {
-    line: 1,
-    problem: :swallowed_row,
-  }
+  expect complaint("site,date,depth,\"\nA,2024-05-01,99,\"\nA,2024-05-02,1,") == "1: {open_quote}"
 }
 
-test "a note may still have commas, dates and several lines" {
-  note = each("wet, cold, muddy,\nand windy", "visits:\n2024-05-01\n2024-05-08", "A,2024-05-01,1,x")
-  expect rows_of("site,date,depth,notes\nA,2024-05-01,1,\"{note}\"").size == 1
+test "a note may have commas and dates, so long as it's on one line" {
+  note =
+    each("wet, cold, muddy,\nand windy", "visits:\n2024-05-01\n2024-05-08", "A,2024-05-01,1,\nx")
+  top = "site,date,depth,notes\nA,2024-05-01,1,"
+  expect complaint("{top}\"{note}\"") == "2: {open_quote}"
+  expect rows_of("{top}\"{note.replace("\n", "")}\"").size == 1
 }
 
 table Flaw   | date: Str          | depth: Str | extra_cells: Int {
