@@ -14,6 +14,7 @@ const open_quote =
   "a quote isn't closed on this line: look for a stray quote, or put the note on one line"
 
 const stray_cr = "a CR isn't followed by an LF: look for a stray quote, or put the note on one line"
+const no_rows = "the log has no rows after its header"
 
 fn with_tool(scene: fn()) { scenarios.run(main, autostart: false, files: [], scene) }
 
@@ -1017,5 +1018,13 @@ test "a cell with a line break is refused, at the line where its row starts" wit
     scenarios.write_file("wells.csv", log)
     expect run_command("{one_day} wells.csv")
       == refusal(1, "wells.csv, line {line_number}: {message}")
+  })
+}
+
+test "a download that came out empty stops the report" with scenarios {
+  with_tool(() => {
+    scenarios.write_file("a.csv", "{header}A,2024-05-01,5\n")
+    scenarios.write_file("b.csv", "{header}\n,,\n")
+    expect run_command("{one_day} a.csv b.csv") == refusal(1, "b.csv, line 1: {no_rows}")
   })
 }
