@@ -75,6 +75,9 @@ fn read_log(edit sites: Survey, log: LogFile, missing_codes: [F64]) {
     io.Reader.each_line returned _ and io.Reader.each_line never failed
   }
 
+  // No log is passed over: each one gives the report a row.
+  claim if succeeds { sites.rows.size > (old sites.rows).size }
+
   claim identical(sites.saturation, old sites.saturation)
   claim before well_log.Parser.new(codes) { identical(codes, missing_codes) }
   claim well_log.Parser.new.calls.size <= 1

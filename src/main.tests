@@ -1028,3 +1028,44 @@ test "a download that came out empty stops the report" with scenarios {
     expect run_command("{one_day} a.csv b.csv") == refusal(1, "b.csv, line 1: {no_rows}")
   })
 }
+
+table Filler | text: Str       | is_row: Bool {
+  blank      | ""              | false
+  spaces     | "  "            | false
+  commas     | ",,"            | false
+  more       | `,"", ,,`       | false
+  reading    | "2024-05-01,5"  | true
+  no_reading | "2024-05-01,"   | true
+  other_year | "1999-12-31,NA" | true
+}
+
+type LogCount = Int where 1 <= it <= 3
+
+test "each log either has its well in the report, or is named in a refusal" (
+  lines: List<(LogCount, Filler)>,
+  count: LogCount,
+) with scenarios {
+  // The last log is standard input.
+  names = ["first", "second", "standard input"][3 - count..]
+  var logs = List.filled(count, "{header}"), has_row = List.filled(count, false)
+  for (number, line) in lines {
+    at = number % count
+    logs[at] += if line.is_row { "{names[at]},{line.text}\n" } else { "{line.text}\n" }
+    if line.is_row { has_row[at] = true }
+  }
+
+  with_tool(() => {
+    var arguments = "{one_day} --year 2024 --table"
+    for at, name in names[..count - 1] {
+      scenarios.write_file(name, logs[at])
+      arguments += " {name}"
+    }
+
+    ran = run_command("{arguments} -", input: logs[count - 1])
+    if has_row.find(false) is some(at) {
+      expect ran == refusal(1, "{names[at]}, line 1: {no_rows}")
+    } else {
+      expect ran.exit_code == 0 and ran.stdout.lines()[1..].map(row => row.cut(',').0) == names
+    }
+  })
+}
