@@ -41,7 +41,7 @@ None.
 - A season with fewer days than `--days` fails.
 - Of equally long runs, the earliest is shown. A gap is shown whole, as far as the season's edges, even if only some of its days matter.
 - A depth of 6999 or more, above or below the ground, is taken for a logger's code for no reading, and so is -999 with or without a fraction. It's refused unless `--missing` names it, even if it's a true depth in millimeters.
-- A negative `--depth` is refused, and so are logs that have no rows between them.
+- A negative `--depth` is refused.
 - A row of more than 1 MiB is refused.
 - Blank lines, and rows of nothing but commas, are ignored.
 - `--year` takes a year or a range such as `2015..2024`, whose ends are both included and may be equal. Each end is from 0 to 9998, and a range that runs backward is refused. A year that's named twice counts once.

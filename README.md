@@ -97,6 +97,8 @@ and any case. Other columns are ignored, and rows may come in any order.
 - **No cell may hold a line break** (a line feed or a carriage return), even in quotes, in the header
   or in a column that's ignored. Nothing can tell such a note from rows lost between two stray quotes,
   so the log is refused. Put each note on one line. Lines may end in LF or CRLF.
+- **Every log needs a row after its header,** so a download that came out empty is refused by name.
+  Blank lines and lines of commas aren't rows, but a row with a missing reading is one.
 - **Depth is measured down from the ground's surface,** so standing water is negative. Convert a log
   that's measured from the top of the pipe, or that counts upward, before you use it.
 - `dry` means that the well had no water, and counts as not saturated. If a well is shallower than
@@ -124,7 +126,7 @@ running out of memory.
 - Once a line is found to be bad, or a log can't be read, nothing is reported. Each line after the
   header is either kept as a row or refused, unless it has only blank cells. The mistakes above still
   aren't noticed.
-- No line is ever taken for part of another row.
+- No line is ever taken for part of another row, and nothing is reported if a log has no row.
 - A row's site, date and depth come from the columns with those names. A reading is missing only if
   its cell is blank, `NA`, `NaN` or a `--missing` code, and no such code is ever taken for a depth.
   Nor is -999, with or without a fraction, or any number from 6999 up or from -6999 down.

@@ -163,10 +163,6 @@ fn read_logs(options: Options) -> Survey {
     }
   }
 
-  if sites.is_empty() {
-    fail Failure.bad_log("the logs have no rows, so there's no site to report on")
-  }
-
   sites
 }
 

@@ -189,7 +189,7 @@ test "a log that can't be used stops the run before anything is reported" with s
     )
     expect run_command("{three_days} good absent") == refusal(2, `"absent": no such file or folder`)
     expect run_command("{three_days} -", input: header)
-      == refusal(1, "the logs have no rows, so there's no site to report on")
+      == refusal(1, "standard input, line 1: {no_rows}")
   })
 }
 
@@ -304,7 +304,10 @@ fn expect_model_report(entries: [Entry], criteria: Criteria, edit rng: random.Rn
   season = "--start {model.day_text(criteria.start)} --end {model.day_text(criteria.end)}"
   years = criteria.years.map(year => "--year {year} ").join("")
   rule = if criteria.uses_mean { "--daily-mean " } else { "" }
-  options = "{season} {years}{rule}--depth 30 --days {criteria.required}"
+
+  // A log that was dealt no row would be refused.
+  logs = if file == header { "-" } else if input.lines().size == 1 { "log" } else { "log -" }
+  options = "{season} {years}{rule}--depth 30 --days {criteria.required} {logs}"
   scenarios.write_file("log", file)
   expect_both_forms(options, input, entries, criteria)
   if criteria.years.is_empty() { return }
@@ -317,8 +320,8 @@ fn expect_model_report(entries: [Entry], criteria: Criteria, edit rng: random.Rn
 }
 
 fn expect_both_forms(options: Str, input: Str, entries: [Entry], criteria: Criteria) {
-  as_report = run_command("{options} log -", input: input)
-  as_table = run_command("{options} --table log -", input: input)
+  as_report = run_command(options, input: input)
+  as_table = run_command("{options} --table", input: input)
   expect as_report == CommandResult { stdout: model.expected_report(entries, criteria) }
   expect as_table == CommandResult { stdout: model.expected_table(entries, criteria) }
   expect_agreement(as_report.stdout, as_table.stdout)

@@ -161,13 +161,6 @@ pub fn Survey.add(edit self, row: Row) {
   @rows = proof_only(after)
 }
 
-pub fn Survey.is_empty(self) -> Bool {
-  claim result == @rows.is_empty()
-
-  prove if @rows.size > 0 { @sites.has(@rows[0].site) }
-  @sites.is_empty()
-}
-
 // Lists each site that has a row, once, in byte order.
 pub fn Survey.names(self) -> List<Text> {
   claim every name: Text { result.has(name) == names_site(@rows, name) }

@@ -3,7 +3,7 @@ import ./sketch { between, date, every_reading }
 test "each row is filed under its own site and date, and sites are listed in byte order" {
   may_day = date("2024-05-01")
   var sites = Survey(every_reading(30.0))
-  expect sites.is_empty()
+  expect sites.names().is_empty()
   sites.add(Row { site: "marsh", date: may_day, reading: :depth(30.0) })
   sites.add(Row { site: "Pool", date: may_day, reading: :missing })
   sites.add(Row { site: "Marsh", date: may_day, reading: :depth(30.5) })

@@ -11,6 +11,7 @@ pub data BadLog { line: Int, problem: Problem }
 pub type Problem =
   | not_csv(csv.ErrorKind)
   | no_header
+  | no_rows
   | missing_column(Text)
   | repeated_column(Text)
   | wrong_cell_count(found: Size, expected: Size)
@@ -27,6 +28,7 @@ pub fn Problem.message(self) -> Text {
     :not_csv(:bare_cr) => "a CR isn't followed by an LF: {line_break_advice}"
     :not_csv(kind) => "{kind.message()}"
     :no_header => "the log is empty, and needs a header such as site,date,depth"
+    :no_rows => "the log has no rows after its header"
     :missing_column(name) => "the header has no column called {name}"
     :repeated_column(name) => "the header has two columns called {name}"
     :wrong_cell_count(found, expected) =>
@@ -88,10 +90,17 @@ spec fn could_be_measured(depth: F64) -> Bool {
 }
 
 // Takes a log a line at a time, so that its size doesn't matter.
-pub unique type Parser { rows: csv.LineReader, missing_codes: List<F64>, columns: Columns? = none }
+pub unique type Parser {
+  rows: csv.LineReader,
+  missing_codes: List<F64>,
+  columns: Columns? = none,
+  pub readonly has_rows: Bool = false,
+}
 
 pub fn Parser.new(missing_codes: [F64] = []) -> Parser {
-  claim identical(result.missing_codes, missing_codes) and result.columns is none
+  claim identical(result.missing_codes, missing_codes)
+    and result.columns is none
+    and not result.has_rows
 
   Parser { rows: csv.line_reader(','), missing_codes }
 }
@@ -117,6 +126,7 @@ pub fn Parser.add_line(edit self, line: [u8]) -> Row? {
     @columns is some(columns) and spells(@rows.row, columns, @missing_codes, row)
   }
 
+  claim if succeeds { @has_rows == (old @has_rows or result is not none) }
   claim identical(@missing_codes, old @missing_codes)
     and (old @columns is none or @columns == old @columns)
   claim if succeeds and old @columns is none and @columns is some(columns) {
@@ -138,11 +148,12 @@ pub fn Parser.add_line(edit self, line: [u8]) -> Row? {
   @read_cells() catch problem { fail BadLog { line: @rows.line, problem } }
 }
 
-// Fails if the log stops before its header.
+// Fails if the log stops before its first row.
 pub fn Parser.finish(self) {
-  claim if succeeds { @columns is not none }
+  claim succeeds == (@columns is not none and @has_rows)
 
   if @columns is none { fail BadLog { line: 1, problem: :no_header } }
+  if not @has_rows { fail BadLog { line: 1, problem: :no_rows } }
 }
 
 fn Parser.read_cells(edit self) -> Row? {
@@ -151,7 +162,11 @@ fn Parser.read_cells(edit self) -> Row? {
 
   // A spreadsheet saves an empty row as commas.
   if @rows.row.all(cell => cell.is_blank()) { return none }
-  if @columns is some(columns) { return read_row(@rows.row, columns, @missing_codes) }
+  if @columns is some(columns) {
+    @has_rows = true
+    return read_row(@rows.row, columns, @missing_codes)
+  }
+
   @columns = read_header(@rows.row)
   none
 }
