@@ -1072,3 +1072,13 @@ test "each log either has its well in the report, or is named in a refusal" (
     }
   })
 }
+
+test "a joiner at the end of a name doesn't split its site, but one inside does" with scenarios {
+  log = header
+    + "Marsh,2024-05-01,5\nMarsh\u{200d},2024-05-01,40\n\u{200c} Marsh \u{200d} ,2024-05-01,6\n"
+    + "Fen\u{200c}A,2024-05-01,5\nFenA,2024-05-01,40\n"
+  with_tool(() => {
+    expect output_of("{one_day} --table", log)
+      == "site,2024,2024 run\nFenA,failed,0\nFen\u{200c}A,met,1\nMarsh,failed,0\n"
+  })
+}
