@@ -200,23 +200,23 @@ test "a line break is refused at the edge of a cell too" {
 }
 
 // Each of these can be typed in two ways, which print the same.
-table Glyph     | plain: Str  | twin: Str {
-  accented      | "é"         | "e\u{301}"
-  two_accents   | "ệ"         | "e\u{302}\u{323}"
-  split_accent  | "ñ"         | "n\u{200b}\u{303}"
-  hangul        | "한"        | "\u{1112}\u{1161}\u{11ab}"
-  no_break      | " "         | "\u{a0}"
-  narrow        | " "         | "\u{202f}"
-  soft_hyphen   | ""          | "\u{ad}"
-  zero_width    | ""          | "\u{200b}"
-  word_joiner   | ""          | "\u{2060}"
-  order_mark    | ""          | "\u{feff}"
+table Glyph     | plain: Str   | twin: Str {
+  accented      | "é"          | "e\u{301}"
+  two_accents   | "ệ"          | "e\u{302}\u{323}"
+  split_accent  | "ñ"          | "n\u{200b}\u{303}"
+  hangul        | "한"         | "\u{1112}\u{1161}\u{11ab}"
+  no_break      | " "          | "\u{a0}"
+  narrow        | " "          | "\u{202f}"
+  soft_hyphen   | ""           | "\u{ad}"
+  zero_width    | ""           | "\u{200b}"
+  word_joiner   | ""           | "\u{2060}"
+  order_mark    | ""           | "\u{feff}"
   // These look different from all the others, and have to stay so.
-  small         | "e"         | "e"
-  capital       | "E"         | "E"
-  digit         | "2"         | "2"
-  superscript   | "²"         | "²"
-  persian_break | "ی\u{200c}" | "ی\u{200c}"
+  small         | "e"          | "e"
+  capital       | "E"          | "E"
+  digit         | "2"          | "2"
+  superscript   | "²"          | "²"
+  persian_break | "ی\u{200c}ه" | "ی\u{200c}ه"
 }
 
 test "a site's name is what it prints as, however it was typed" (glyphs: List<(Glyph, Bool)>) {
@@ -227,4 +227,24 @@ test "a site's name is what it prints as, however it was typed" (glyphs: List<(G
   } else {
     expect row_of("{typed},2024-05-01,1").site == printed.trim()
   }
+}
+
+table Unseen  | text: Str {
+  joiner      | "\u{200d}"
+  non_joiner  | "\u{200c}"
+  space       | " "
+  tab         | "\t"
+  no_break    | "\u{a0}"
+  zero_width  | "\u{200b}"
+  soft_hyphen | "\u{ad}"
+}
+
+test "nothing unseen at a name's ends is part of it, but a joiner inside it is" (
+  before: List<Unseen>,
+  after: List<Unseen>,
+) {
+  (start, end) = (before.map(one => one.text).join(""), after.map(one => one.text).join(""))
+  name = each("Marsh", "é", "ی", "Fen\u{200c}A", "क्\u{200d}ष", "A \u{200d}\u{200c} B")
+  expect row_of("{start}{name}{end},2024-05-01,1").site == name
+  expect row_of("{start}{end},2024-05-01,1") fails BadLog { line: 2, problem: :bad_site }
 }
