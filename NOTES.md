@@ -33,7 +33,7 @@ None.
 - A log needn't end with a line break, so one that was cut off inside its last depth is read as it stands.
 - `dry` always counts as not saturated, however shallow the well is.
 - "Marsh" and "marsh" are two sites, and each is judged on its own rows.
-- Sites are listed by name, in byte order, and then by year. Wells that share a name are one site. Names must match exactly, apart from what can't be seen: spaces around them, the kind of space inside them, zero-width spaces, soft hyphens, and whether an accent was typed as a character of its own.
+- Sites are listed by name, in byte order, and then by year. Wells that share a name are one site. Names must match exactly, apart from what can't be seen: spaces and zero-width joiners and non-joiners around them, the kind of space inside them, zero-width spaces, soft hyphens, and whether an accent was typed as a character of its own.
 - A reading belongs to the date that's written. Its time may be H:MM or H:MM:SS, and an offset may follow the seconds, but nothing is converted between time zones.
 - Dates must be in the years 0001 to 9998.
 - A season that crosses New Year is named like 2023-2024, in the report and the table. It counts as one year, and `--year 2023` chooses it. A row between two such seasons counts toward the next when the years are chosen.

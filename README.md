@@ -99,6 +99,8 @@ and any case. Other columns are ignored, and rows may come in any order.
   so the log is refused. Put each note on one line. Lines may end in LF or CRLF.
 - **Every log needs a row after its header,** so a download that came out empty is refused by name.
   Blank lines and lines of commas aren't rows, but a row with a missing reading is one.
+- Spaces, zero-width joiners and non-joiners (U+200D, U+200C) at either end of a site's name are
+  ignored. Inside a name they're kept, and other unseen characters can still split a site in two.
 - **Depth is measured down from the ground's surface,** so standing water is negative. Convert a log
   that's measured from the top of the pipe, or that counts upward, before you use it.
 - `dry` means that the well had no water, and counts as not saturated. If a well is shallower than

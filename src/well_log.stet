@@ -220,7 +220,10 @@ fn site_name(cell: Str) -> Text {
     visible.push_char(if unicode.category(char) is :space_separator { ' ' } else { char })
   }
 
-  unicode.nfc(unicode.trim(visible))
+  // The zero-width non-joiner and joiner stay inside a name, since some languages spell with them.
+  unicode.nfc(
+    unicode.trim_where(visible, char => char.is_space() or char is '\u{200c}' | '\u{200d}')
+  )
 }
 
 // A reading belongs to the date that's written, so a time and its offset are checked and dropped.
