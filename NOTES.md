@@ -30,7 +30,7 @@ None.
 - Each run of the command has one season, for every site and year.
 - A partly recorded day isn't missing: it's judged on the readings that it has, even one. So a dry reading that turns up later for a day that was counted as saturated can overturn a "met". With `--daily-mean`, a shallow one that turns up for a day that wasn't saturated can also overturn a "failed".
 - Small codes for no reading, such as -99, -99.9 and 999, are depths unless `--missing` names them.
-- A log needn't end with a line break, so one that was cut off inside its last depth is read as it stands.
+- A log needn't end with a line break, so one that was cut off inside its last depth or name is read as it stands.
 - `dry` always counts as not saturated, however shallow the well is.
 - "Marsh" and "marsh" are two sites, and each is judged on its own rows.
 - Sites are listed by name, in byte order, and then by year. Wells that share a name are one site. Names must match exactly, apart from what can't be seen: spaces and zero-width joiners and non-joiners around them, the kind of space inside them, zero-width spaces, soft hyphens, and whether an accent was typed as a character of its own.

@@ -23,7 +23,8 @@ That prints [example/report.txt](example/report.txt), which has one site with ea
       Longest possible run  2024-05-04 to 2024-05-11 (8 days)
       Gap that matters      2024-05-07 to 2024-05-08 (2 days)
 
-The longest possible run is the one that the site would have if every missing day had been wet.
+The longest possible run is the one that the site would have if every missing day had been wet. A run
+never continues into the next season, even when seasons are whole years.
 
 | Option | Meaning |
 |-|-|
@@ -56,6 +57,7 @@ less, and the report's heading says so. The table has no heading, so keep a note
   the negative number that it is.
 - **Overlapping downloads count twice in a mean,** as does any reading that's listed twice. That can
   change a verdict, and isn't noticed, so remove the overlap first.
+- **Wells that share a name are averaged together,** so give each its own name to judge them apart.
 - Missing readings are left out, and a day with none left is missing.
 - `dry` has no depth to average, so a day with a `dry` reading is not saturated, whatever else it has.
 
@@ -94,15 +96,10 @@ and any case. Other columns are ignored, and rows may come in any order.
     Oak Rise,2024-05-03,
     Oak Rise,2024-05-04,dry
 
-- **No cell may hold a line break** (a line feed or a carriage return), even in quotes, in the header
-  or in a column that's ignored. Nothing can tell such a note from rows lost between two stray quotes,
-  so the log is refused. Put each note on one line. Lines may end in LF or CRLF.
-- **Every log needs a row after its header,** so a download that came out empty is refused by name.
-  Blank lines and lines of commas aren't rows, but a row with a missing reading is one.
-- Spaces, zero-width joiners and non-joiners (U+200D, U+200C) at either end of a site's name are
-  ignored. Inside a name they're kept, and other unseen characters can still split a site in two.
 - **Depth is measured down from the ground's surface,** so standing water is negative. Convert a log
-  that's measured from the top of the pipe, or that counts upward, before you use it.
+  that's measured from the top of the pipe, or that counts upward, before you use it. **Blank its
+  codes for no reading first,** since a converted code can pass for a depth, even with `--missing`.
+- **Times should be local, not UTC.** A reading belongs to the date that's written.
 - `dry` means that the well had no water, and counts as not saturated. If a well is shallower than
   `--depth`, leave such a reading blank, since it settles nothing.
 - A blank depth, `NA` or `NaN` is a missing reading, just like a day with no row.
@@ -110,10 +107,20 @@ and any case. Other columns are ignored, and rows may come in any order.
   measure, such as -9999, is refused until you do, but a small one such as -99 passes for a depth.
 - **With several readings in one day,** the day is saturated only if all of them are, unless you
   pass `--daily-mean`. Missing ones are left out, so a day is missing only when it has no reading at all.
+- **No cell may hold a line break** (a line feed or a carriage return), even in quotes, in the header
+  or in a column that's ignored. Nothing can tell such a note from rows lost between two stray quotes,
+  so the log is refused. Put each note on one line. Lines may end in LF or CRLF.
+- **Every log needs a row after its header,** so a download that came out empty is refused by name.
+  Blank lines and lines of commas aren't rows, but a row with a missing reading is one.
+- Spaces, zero-width joiners and non-joiners (U+200D, U+200C) at either end of a site's name are
+  ignored. Inside a name they're kept, and other unseen characters can still split a site in two.
 
-Two mistakes in a log aren't noticed, and each can give a wrong verdict:
+These mistakes in a log can pass unnoticed, and each can give a wrong verdict:
 - **A log that's cut off inside its last depth** is read as it stands, so 45 may become 4 and make a
-  "met". Check the last line of a log whose download or copy was interrupted.
+  "met". A cut can shorten a site's name too, from `W12` to `W1`. Check the last line of a log whose
+  download or copy was interrupted.
+- **A mistyped year,** such as 2042 for 2024, takes the row out of its season.
+- **A decimal comma,** as in `12,9` for 12.9, is read as 12 if the row is otherwise a cell short.
 - **Names that differ only in case,** such as `Marsh` and `marsh`, are two sites, and each is judged
   without the other's rows. Look for such twins in the report.
 

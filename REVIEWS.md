@@ -98,3 +98,8 @@ Each was seen, and gave no warning. The examples are run as in the first review.
     every site, as NOTES.md says. The report shows the season's length, but the table doesn't.
 18. **Should a log with only a header get a warning, when it's one of several?** It's passed over, so a
     well whose download came out empty is absent from the report, where it might be "undetermined".
+
+## The owner's answers
+
+The ticket "Four ways that the logs are misread without a word" changed the program for questions 3, 6,
+9 and 18, and for the joiners in question 5. The rest are settled as the program stands.
