@@ -65,9 +65,13 @@ fn all_gaps(days: [Day]) -> List<Run> {
 
   var gaps = List<Run>(), start = 0
   for at, day in days {
-    // start..at is the gap so far, and it comes after all those that are listed.
+    // start..at is the gap so far.
     invariant 0 <= start <= at and every i in start..at { days[i] is :missing }
+
+    // It goes back as far as the missing days do.
     invariant start == 0 or days[start - 1] is not :missing
+
+    // It comes after all those that are listed.
     invariant are_in_order(gaps) and every gap in gaps { gap.end < start }
 
     if day is :missing { continue }

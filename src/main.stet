@@ -143,6 +143,7 @@ fn read_logs(options: Options) -> Survey {
   logs = log_file.look_up(options.logs) catch e { fail Failure.read_failed("{e}") }
   var sites = Survey(options.saturation()), files_read = Set<FileId>()
   for at, log in logs {
+    // files_read has just the files that have been read.
     invariant every file in files_read {
       any read_log(_, earlier, _) returned _ { earlier.file == file }
     }
