@@ -28,7 +28,7 @@ pub spec fn is_stretch(sites: Survey, scope: Scope, first: Int, count: Int, kind
   }
 }
 
-// Rules 1 and 2, by the calendar and the rows alone.
+// Rules 1 and 2 for one year, by the calendar and the rows alone.
 pub proof fn verdicts_follow_the_rows(
   sites: Survey,
   name: Str,
@@ -207,7 +207,7 @@ pub spec fn has_stretch(sites: Survey, scope: Scope, required: Int, kind: Kind) 
   any first: Int { is_stretch(sites, scope, first, required, kind) }
 }
 
-// Rule 8, by the calendar and the rows alone.
+// Rules 1 and 2 for the overall verdict, by the calendar and the rows alone.
 pub proof fn overall_verdicts_follow_the_rows(
   sites: Survey,
   name: Str,
@@ -256,7 +256,7 @@ proof fn counts_match<A: Exact, B: Exact>(xs: [A], ys: [B], f: fn(A) -> Bool, g:
   if xs.size > 0 { counts_match(xs[..xs.size - 1], ys[..ys.size - 1], f, g) }
 }
 
-// Rule 9. The days that had no reading may be whole years.
+// Rule 3 for the overall verdict. The days that had no reading may be whole years.
 pub proof fn late_rows_overturn_nothing_overall(
   first: Survey,
   later: Survey,
@@ -302,7 +302,7 @@ pub proof fn the_table_has_the_reports_years(
   claim chosen.is_empty() or columns == reported
 }
 
-// Rule 13. From the same rows and limit, means leave each saturated day saturated and the same days
+// Rule 12. From the same rows and limit, means leave each saturated day saturated and the same days
 // missing. So they never cost a site a "met", or give it a "failed".
 pub proof fn means_take_nothing_away(
   strict: Survey,
