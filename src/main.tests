@@ -3,6 +3,7 @@ import file_details
 import random
 import server/scenarios { CommandResult, run_command, start_command }
 import ./model { Criteria, Entry }
+import ./well_log { open_quote, stray_cr }
 
 const example: [u8] = embed "../example/wells.csv"
 const example_report: [u8] = embed "../example/report.txt"
@@ -10,19 +11,21 @@ const header = "site,date,depth\n"
 const three_days = "--start 05-01 --end 05-03 --depth 30 --days 3"
 const one_day = "--start 05-01 --end 05-01 --depth 12 --days 1"
 
-const open_quote =
-  "a quote isn't closed on this line: look for a stray quote, or put the note on one line"
-
-const stray_cr = "a CR isn't followed by an LF: look for a stray quote, or put the note on one line"
 const no_rows = "the log has no rows after its header"
 
 fn with_tool(scene: fn()) { scenarios.run(main, autostart: false, files: [], scene) }
 
-// Returns just the lines of the report that give a verdict.
-fn verdicts(arguments: Str, input: Str) -> List<Text> {
-  ran = run_command(arguments, input: input)
+// Runs the command with `log` on standard input, which is named after any logs in `arguments`.
+// Expects it to succeed, and returns what it printed.
+fn output_of(arguments: Str, log: Str) -> Text {
+  ran = run_command("{arguments} -", input: log)
   expect ran.exit_code == 0 and ran.stderr == ""
-  ran.stdout.split_text("\n\n").list()[1..].map(section => "{section.cut('\n').0}")
+  ran.stdout
+}
+
+// Returns just the lines of that output that give a verdict.
+fn verdicts(arguments: Str, log: Str) -> List<Text> {
+  output_of(arguments, log).split_text("\n\n").list()[1..].map(section => "{section.cut('\n').0}")
 }
 
 fn refusal(exit_code: u8, message: Str) -> CommandResult {
@@ -40,7 +43,7 @@ test "the example log gives the example report" with scenarios {
 test "a run can span logs, and sites are listed by name and then year" with scenarios {
   with_tool(() => {
     scenarios.write_file("first", "{header}B,2024-05-03,1\nB,2022-05-02,31\nB,2024-05-01,1\n")
-    expect verdicts("{three_days} first -", "depth,date,site\n1,2024-05-02,B\n,2024-01-01,A")
+    expect verdicts("{three_days} first", "depth,date,site\n1,2024-05-02,B\n,2024-01-01,A")
       == ["A, 2024: undetermined", "B, 2022: failed", "B, 2023: undetermined", "B, 2024: met"]
   })
 }
@@ -49,7 +52,7 @@ test "a site's readings stay together when its name was typed another way" with 
   twin = each("Ri\u{301}o Seco", "Río\u{a0}Seco", "Río Seco\u{200b}", "\u{feff}Río Seco")
   wet = "Río Seco,2024-05-01,1\nRío Seco,2024-05-02,1\nRío Seco,2024-05-03,1\n"
   with_tool(() => {
-    expect verdicts("{three_days} -", "{header}{wet}{twin},2024-05-02 18:00,99\n")
+    expect verdicts(three_days, "{header}{wet}{twin},2024-05-02 18:00,99\n")
       == ["Río Seco, 2024: failed"]
   })
 }
@@ -57,7 +60,7 @@ test "a site's readings stay together when its name was typed another way" with 
 test "--year chooses the years, and no site is left out of one" with scenarios {
   with_tool(() => {
     log = "{header}A,2022-05-02,40\nA,2023-05-02,40\nB,2024-05-02,40\n"
-    expect verdicts("{three_days} --year 2024 --year 2022 --year 2024 -", log)
+    expect verdicts("{three_days} --year 2024 --year 2022 --year 2024", log)
       == ["A, 2022: failed", "A, 2024: undetermined", "B, 2022: undetermined", "B, 2024: failed"]
   })
 }
@@ -65,7 +68,7 @@ test "--year chooses the years, and no site is left out of one" with scenarios {
 test "--year takes ranges, and a year that's named twice counts once" with scenarios {
   with_tool(() => {
     log = "{header}A,2021-05-02,40\nA,2022-05-02,40\n"
-    expect verdicts("{three_days} --year 2022 --year 2019..2020 --year 2020..2020 -", log)
+    expect verdicts("{three_days} --year 2022 --year 2019..2020 --year 2020..2020", log)
       == ["A, 2019: undetermined", "A, 2020: undetermined", "A, 2022: failed"]
   })
 }
@@ -82,16 +85,24 @@ test "a range that's malformed, runs backward or leaves the calendar is refused"
   })
 }
 
+fn log_with_code(code: Str) -> Text {
+  "{header}A,2024-05-01,1\nA,2024-05-02,{code}\nA,2024-05-03,1\n"
+}
+
+// Each of these tests has its code on line 3.
+fn refusal_of_code(code: Str) -> CommandResult {
+  refusal(
+    1,
+    "standard input, line 3: {code} looks like a code for a missing reading: if so, pass --missing {code}",
+  )
+}
+
 test "a logger's code for a missing reading is never taken for a depth" with scenarios {
   with_tool(() => {
     log = "{header}A,2024-05-01,1\nA,2024-05-02,-9999.00\nA,2024-05-03,777\n"
-    expect run_command("{three_days} -", input: log) == refusal(
-      1,
-      "standard input, line 3: -9999 looks like a code for a missing reading: if so, pass --missing -9999",
-    )
-    expect verdicts("{three_days} --missing -9999 -", log) == ["A, 2024: failed"]
-    expect verdicts("{three_days} --missing -9999 --missing 777 -", log)
-      == ["A, 2024: undetermined"]
+    expect run_command("{three_days} -", input: log) == refusal_of_code("-9999")
+    expect verdicts("{three_days} --missing -9999", log) == ["A, 2024: failed"]
+    expect verdicts("{three_days} --missing -9999 --missing 777", log) == ["A, 2024: undetermined"]
   })
 }
 
@@ -100,27 +111,21 @@ test "each usual code is a missing reading once it's named, and naming one lets 
   codes = ["-999", "-999.9", "-999.99", "-9999", "9999", "-99999", "99999", "-999999", "999999"]
   with_tool(() => {
     for code in codes {
-      log = "{header}A,2024-05-01,1\nA,2024-05-02,{code}\nA,2024-05-03,1\n"
-      expect verdicts("{three_days} --missing {code} -", log) == ["A, 2024: undetermined"]
+      log = log_with_code(code)
+      expect verdicts("{three_days} --missing {code}", log) == ["A, 2024: undetermined"]
 
       others = codes.filter(other => other != code).map(other => "--missing {other}").join(" ")
-      expect run_command("{three_days} {others} -", input: log) == refusal(
-        1,
-        "standard input, line 3: {code} looks like a code for a missing reading: if so, pass --missing {code}",
-      )
+      expect run_command("{three_days} {others} -", input: log) == refusal_of_code(code)
     }
   })
 }
 
 test "a less usual code doesn't decide a verdict either" with scenarios {
   code = each("-9999.9", "-6999", "7999", "-999.25", "-32768", "65535")
-  log = "{header}A,2024-05-01,1\nA,2024-05-02,{code}\nA,2024-05-03,1\n"
+  log = log_with_code(code)
   with_tool(() => {
-    expect run_command("{three_days} -", input: log) == refusal(
-      1,
-      "standard input, line 3: {code} looks like a code for a missing reading: if so, pass --missing {code}",
-    )
-    expect verdicts("{three_days} --missing {code} -", log) == ["A, 2024: undetermined"]
+    expect run_command("{three_days} -", input: log) == refusal_of_code(code)
+    expect verdicts("{three_days} --missing {code}", log) == ["A, 2024: undetermined"]
   })
 }
 
@@ -275,7 +280,7 @@ test "verdicts match a simple model, whichever way round the rows come" (
   with_tool(() => {
     for ordered in [lines, lines.reversed()] {
       found = verdicts(
-        "--start 12-30 --end 01-02 --depth 30 --days {required} -",
+        "--start 12-30 --end 01-02 --depth 30 --days {required}",
         header + ordered.join("\n"),
       )
       expect found.filter(line => line.contains("2023-2024")) == expected
@@ -420,13 +425,16 @@ test "the whole report matches the model, for seasons of up to a year" (seed: u6
   })
 }
 
-// Returns a row for each day from the date `first` on: W is wet, . is dry, ? is blank and a space
-// has no row.
-fn rows_from(site: Str, first: Int, letters: Str) -> Text {
+// Returns a row for each depth, from the date `first` on. A bar starts the next day, and a comma
+// the next hour. A day with one reading is written without a time, and a day that's _ has no row.
+fn rows_from(site: Str, first: Int, depths: Str) -> Text {
   var text = "", date = first
-  for letter in letters.bytes {
-    depth = if letter == 'W' { "8" } else if letter == '.' { "20" } else { "" }
-    if letter != ' ' { text += "{site},{model.date_text(date)},{depth}\n" }
+  for day in depths.split('|') {
+    for hour, depth in day.split(',').list() {
+      clock = if day.has(',') { " {hour}:00" } else { "" }
+      if day != "_" { text += "{site},{model.date_text(date)}{clock},{depth}\n" }
+    }
+
     date = model.next_date(date)
   }
 
@@ -438,19 +446,13 @@ const two_of_three_years =
 
 fn three_sites() -> Text {
   header
-    + rows_from("Cattail", 2022_0501, "WWW.")
-    + rows_from("Cattail", 2024_0501, ".WWW")
-    + rows_from("Oak Rise", 2022_0501, "WW.W")
-    + rows_from("Oak Rise", 2023_0501, "W?W.")
-    + rows_from("Oak Rise", 2024_0501, " .")
-    + rows_from("Sedge", 2023_0501, "WWWW")
-    + rows_from("Sedge", 2024_0501, "W W.")
-}
-
-fn output_of(arguments: Str, log: Str) -> Text {
-  ran = run_command("{arguments} -", input: log)
-  expect ran.exit_code == 0 and ran.stderr == ""
-  ran.stdout
+    + rows_from("Cattail", 2022_0501, "8|8|8|20")
+    + rows_from("Cattail", 2024_0501, "20|8|8|8")
+    + rows_from("Oak Rise", 2022_0501, "8|8|20|8")
+    + rows_from("Oak Rise", 2023_0501, "8||8|20")
+    + rows_from("Oak Rise", 2024_0501, "_|20")
+    + rows_from("Sedge", 2023_0501, "8|8|8|8")
+    + rows_from("Sedge", 2024_0501, "8|_|8|20")
 }
 
 test "each site's years are followed by its overall verdict" with scenarios {
@@ -536,10 +538,10 @@ test "each site's years are followed by its overall verdict" with scenarios {
 
 test "winters count as one year each, and only the chosen ones count" with scenarios {
   log = header
-    + rows_from("Marsh", 2019_1227, "W   W.WW W")
-    + rows_from("Marsh", 2020_1227, "W .W W W..")
-    + rows_from("Marsh", 2021_1227, "WWWWWWWWWW")
-    + rows_from("Marsh", 2022_1227, "......WWW WW")
+    + rows_from("Marsh", 2019_1227, "8|_|_|_|8|20|8|8|_|8")
+    + rows_from("Marsh", 2020_1227, "8|_|20|8|_|8|_|8|20|20")
+    + rows_from("Marsh", 2021_1227, "8|8|8|8|8|8|8|8|8|8")
+    + rows_from("Marsh", 2022_1227, "20|20|20|20|20|20|8|8|8|_|8|8")
   years = "--year 2022 --year 2019..2020 --year 2020..2020 --years-met 2"
   expected = """
     Growing season: 12-27 to 01-05
@@ -615,7 +617,7 @@ test "a year with no rows still fails if its season is too short" with scenarios
     """
 
   with_tool(() => {
-    expect output_of(options, header + rows_from("Fen", 2020_0227, "WWWW")) == expected
+    expect output_of(options, header + rows_from("Fen", 2020_0227, "8|8|8|8")) == expected
   })
 }
 
@@ -641,9 +643,9 @@ test "a --years-met that doesn't fit the years is refused before any log is read
 test "the table has a row for each site, with its overall verdict" with scenarios {
   pond = `"Pond, ""east"""`
   log = three_sites()
-    + rows_from(pond, 2021_0501, "WWWW")
-    + rows_from(pond, 2022_0501, "WWWW")
-    + rows_from(pond, 2023_0501, "....")
+    + rows_from(pond, 2021_0501, "8|8|8|8")
+    + rows_from(pond, 2022_0501, "8|8|8|8")
+    + rows_from(pond, 2023_0501, "20|20|20|20")
   expected = """
     site,2022,2022 run,2023,2023 run,2024,2024 run,years met,overall
     Cattail,met,3,undetermined,0,met,3,2,met
@@ -659,7 +661,7 @@ test "the table has a row for each site, with its overall verdict" with scenario
 }
 
 test "without --year, the table judges every site in the years of all of them" with scenarios {
-  log = header + rows_from("MW-2", 2021_1231, "WWW") + rows_from("MW-10", 2023_1231, "W.W")
+  log = header + rows_from("MW-2", 2021_1231, "8|8|8") + rows_from("MW-10", 2023_1231, "8|20|8")
   expected = """
     site,2021-2022,2021-2022 run,2022-2023,2022-2023 run,2023-2024,2023-2024 run
     MW-10,undetermined,0,undetermined,0,failed,1
@@ -675,7 +677,7 @@ test "without --year, the table judges every site in the years of all of them" w
 test "a name in the table is quoted only for a comma or a quote" with scenarios {
   cell = each("Río Seco", "#4", "=A1", "-1", "a;b", "Bob's", `\.`, `"a,b"`, `"2"" pipe"`)
   with_tool(() => {
-    expect output_of("{three_days} --table", header + rows_from(cell, 2024_0501, "WWW"))
+    expect output_of("{three_days} --table", header + rows_from(cell, 2024_0501, "8|8|8"))
       == "site,2024,2024 run\n{cell},met,3\n"
   })
 }
@@ -687,23 +689,9 @@ test "a bad log stops the table before its header" with scenarios {
   })
 }
 
-// Returns a row for each depth, in which a bar starts the next day and a comma the next hour.
-fn hourly_rows(site: Str, first: Int, depths: Str) -> Text {
-  var text = "", date = first
-  for day in depths.split('|') {
-    for hour, depth in day.split(',').list() {
-      text += "{site},{model.date_text(date)} {hour}:00,{depth}\n"
-    }
-
-    date = model.next_date(date)
-  }
-
-  text
-}
-
 test "an afternoon's dip ends a run, unless days are judged by their means" with scenarios {
   options = "--start 05-01 --end 05-04 --depth 12 --days 3"
-  log = header + hourly_rows("MW-1", 2024_0501, "8,9,11,9|10,11,13,11|10,11,14,12|11,13,16,14")
+  log = header + rows_from("MW-1", 2024_0501, "8,9,11,9|10,11,13,11|10,11,14,12|11,13,16,14")
   by_mean = """
     Growing season: 05-01 to 05-04
     Saturated: depth to water of 12 or less, as the mean of the day's readings
@@ -737,9 +725,9 @@ test "an afternoon's dip ends a run, unless days are judged by their means" with
 
 test "a mean isn't rounded, and standing water counts as negative" with scenarios {
   log = header
-    + hourly_rows("At the limit", 2024_0501, "10,14|12")
-    + hourly_rows("Just deeper", 2024_0501, "10,14|12,12.008")
-    + hourly_rows("Ponded", 2024_0501, "-4,26|-2,-1")
+    + rows_from("At the limit", 2024_0501, "10,14|12")
+    + rows_from("Just deeper", 2024_0501, "10,14|12,12.008")
+    + rows_from("Ponded", 2024_0501, "-4,26|-2,-1")
   expected = """
     Growing season: 05-01 to 05-02
     Saturated: depth to water of 12 or less, as the mean of the day's readings
@@ -770,7 +758,7 @@ test "a mean isn't rounded, and standing water counts as negative" with scenario
 
 test "a mean leaves out missing readings, and a dry well spoils it" with scenarios {
   options = "--start 05-01 --end 05-06 --depth 12 --days 3 --daily-mean --missing -9999"
-  log = header + hourly_rows("Sedge", 2024_0501, "2,2,dry|9,,13|NA,-9999|14,8|-9999,15,,11|11")
+  log = header + rows_from("Sedge", 2024_0501, "2,2,dry|9,,13|NA,-9999|14,8|-9999,15,,11|11")
   expected = """
     Growing season: 05-01 to 05-06
     Saturated: depth to water of 12 or less, as the mean of the day's readings
@@ -827,12 +815,12 @@ test "every reading weighs the same, whatever its time and whichever log has it"
 test "the table and the overall verdict go by the means too" with scenarios {
   options = "--start 05-01 --end 05-03 --depth 12 --days 2 --year 2022..2024 --years-met 2"
   log = header
-    + hourly_rows("Cattail", 2022_0501, "9,13|10,13|8,15")
-    + hourly_rows("Cattail", 2024_0501, "11,15|9,14|7,9")
-    + hourly_rows("Oak Rise", 2022_0501, "9,13|11,14|9,13")
-    + hourly_rows("Oak Rise", 2023_0501, "9,13|10,13")
-    + hourly_rows("Oak Rise", 2024_0501, "10,13")
-    + hourly_rows("Oak Rise", 2024_0503, "20,22")
+    + rows_from("Cattail", 2022_0501, "9,13|10,13|8,15")
+    + rows_from("Cattail", 2024_0501, "11,15|9,14|7,9")
+    + rows_from("Oak Rise", 2022_0501, "9,13|11,14|9,13")
+    + rows_from("Oak Rise", 2023_0501, "9,13|10,13")
+    + rows_from("Oak Rise", 2024_0501, "10,13")
+    + rows_from("Oak Rise", 2024_0503, "20,22")
   expected = """
     site,2022,2022 run,2023,2023 run,2024,2024 run,years met,overall
     Cattail,met,3,undetermined,0,met,2,2,met

@@ -1,6 +1,13 @@
 import random
 import ./sketch { date }
 
+// The two messages for a line break in a cell, which the command's tests expect too.
+pub const open_quote =
+  "a quote isn't closed on this line: look for a stray quote, or put the note on one line"
+
+pub const stray_cr =
+  "a CR isn't followed by an LF: look for a stray quote, or put the note on one line"
+
 fn rows_of(text: Str) -> List<Row> {
   var parser = Parser(), rows = List<Row>()
   for line in text.lines() {
@@ -10,9 +17,6 @@ fn rows_of(text: Str) -> List<Row> {
   parser.finish()
   rows
 }
-
-const open_quote =
-  "a quote isn't closed on this line: look for a stray quote, or put the note on one line"
 
 fn row_of(line: Str) -> Row { rows_of("site,date,depth\n{line}")[0] }
 
