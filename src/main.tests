@@ -1,34 +1,31 @@
-// These tests run the real main on a simulated machine.
-import file_details
+// These tests run the real main on a simulated machine. Those in command/ do too, with a file for
+// each subject, and share the helpers that are here.
 import random
 import server/scenarios { CommandResult, run_command, start_command }
 import ./model { Criteria, Entry }
-import ./well_log { open_quote, stray_cr }
 
 const example: [u8] = embed "../example/wells.csv"
 const example_report: [u8] = embed "../example/report.txt"
-const header = "site,date,depth\n"
-const three_days = "--start 05-01 --end 05-03 --depth 30 --days 3"
-const one_day = "--start 05-01 --end 05-01 --depth 12 --days 1"
+pub const header = "site,date,depth\n"
+pub const three_days = "--start 05-01 --end 05-03 --depth 30 --days 3"
+pub const one_day = "--start 05-01 --end 05-01 --depth 12 --days 1"
 
-const no_rows = "the log has no rows after its header"
-
-fn with_tool(scene: fn()) { scenarios.run(main, autostart: false, files: [], scene) }
+pub fn with_tool(scene: fn()) { scenarios.run(main, autostart: false, files: [], scene) }
 
 // Runs the command with `log` on standard input, which is named after any logs in `arguments`.
 // Expects it to succeed, and returns what it printed.
-fn output_of(arguments: Str, log: Str) -> Text {
+pub fn output_of(arguments: Str, log: Str) -> Text {
   ran = run_command("{arguments} -", input: log)
   expect ran.exit_code == 0 and ran.stderr == ""
   ran.stdout
 }
 
 // Returns just the lines of that output that give a verdict.
-fn verdicts(arguments: Str, log: Str) -> List<Text> {
+pub fn verdicts(arguments: Str, log: Str) -> List<Text> {
   output_of(arguments, log).split_text("\n\n").list()[1..].map(section => "{section.cut('\n').0}")
 }
 
-fn refusal(exit_code: u8, message: Str) -> CommandResult {
+pub fn refusal(exit_code: u8, message: Str) -> CommandResult {
   CommandResult { exit_code, stderr: "hydroperiod: {message}\n" }
 }
 
@@ -45,15 +42,6 @@ test "a run can span logs, and sites are listed by name and then year" with scen
     scenarios.write_file("first", "{header}B,2024-05-03,1\nB,2022-05-02,31\nB,2024-05-01,1\n")
     expect verdicts("{three_days} first", "depth,date,site\n1,2024-05-02,B\n,2024-01-01,A")
       == ["A, 2024: undetermined", "B, 2022: failed", "B, 2023: undetermined", "B, 2024: met"]
-  })
-}
-
-test "a site's readings stay together when its name was typed another way" with scenarios {
-  twin = each("Ri\u{301}o Seco", "Río\u{a0}Seco", "Río Seco\u{200b}", "\u{feff}Río Seco")
-  wet = "Río Seco,2024-05-01,1\nRío Seco,2024-05-02,1\nRío Seco,2024-05-03,1\n"
-  with_tool(() => {
-    expect verdicts(three_days, "{header}{wet}{twin},2024-05-02 18:00,99\n")
-      == ["Río Seco, 2024: failed"]
   })
 }
 
@@ -82,139 +70,6 @@ test "a range that's malformed, runs backward or leaves the calendar is refused"
         "--year must be a year from 0 to 9998, or a range from one to a later one, such as 2015..2024 (see --help)",
       )
     }
-  })
-}
-
-fn log_with_code(code: Str) -> Text {
-  "{header}A,2024-05-01,1\nA,2024-05-02,{code}\nA,2024-05-03,1\n"
-}
-
-// Each of these tests has its code on line 3.
-fn refusal_of_code(code: Str) -> CommandResult {
-  refusal(
-    1,
-    "standard input, line 3: {code} looks like a code for a missing reading: if so, pass --missing {code}",
-  )
-}
-
-test "a logger's code for a missing reading is never taken for a depth" with scenarios {
-  with_tool(() => {
-    log = "{header}A,2024-05-01,1\nA,2024-05-02,-9999.00\nA,2024-05-03,777\n"
-    expect run_command("{three_days} -", input: log) == refusal_of_code("-9999")
-    expect verdicts("{three_days} --missing -9999", log) == ["A, 2024: failed"]
-    expect verdicts("{three_days} --missing -9999 --missing 777", log) == ["A, 2024: undetermined"]
-  })
-}
-
-test "each usual code is a missing reading once it's named, and naming one lets no other in"
-    with scenarios {
-  codes = ["-999", "-999.9", "-999.99", "-9999", "9999", "-99999", "99999", "-999999", "999999"]
-  with_tool(() => {
-    for code in codes {
-      log = log_with_code(code)
-      expect verdicts("{three_days} --missing {code}", log) == ["A, 2024: undetermined"]
-
-      others = codes.filter(other => other != code).map(other => "--missing {other}").join(" ")
-      expect run_command("{three_days} {others} -", input: log) == refusal_of_code(code)
-    }
-  })
-}
-
-test "a less usual code doesn't decide a verdict either" with scenarios {
-  code = each("-9999.9", "-6999", "7999", "-999.25", "-32768", "65535")
-  log = log_with_code(code)
-  with_tool(() => {
-    expect run_command("{three_days} -", input: log) == refusal_of_code(code)
-    expect verdicts("{three_days} --missing {code}", log) == ["A, 2024: undetermined"]
-  })
-}
-
-// Lines that can't be read, in a log whose columns are site, date, depth and notes.
-table BadLine | text: Str                         | message: Str {
-  no_site     | " ,2024-05-02,1,"                 | "the site's name is blank or has a control character"
-  only_a_note | ",,,lost"                         | "the site's name is blank or has a control character"
-  no_date     | "A,,1,"                           | `"" isn't a date such as 2024-05-01 or 2024-05-01 06:30`
-  bad_day     | "A,2024-02-30,,"                  | `"2024-02-30" isn't a date such as 2024-05-01 or 2024-05-01 06:30`
-  header      | "site,date,depth,"                | `"date" isn't a date such as 2024-05-01 or 2024-05-01 06:30`
-  bad_depth   | "A,1999-01-01,?,"                 | `"?" isn't a depth: write a number, dry, or nothing if it's missing`
-  comment     | "# recalibrated"                  | "the row has 1 cell, but the header has 4"
-  cut_short   | "A,2024-05-02,1"                  | "the row has 3 cells, but the header has 4"
-  extra_cell  | "A,2024-05-02,1,5,"               | "the row has 5 cells, but the header has 4"
-  inch_mark   | `A,2024-05-02,1",`                | "an unquoted cell contains a quote"
-  after_quote | `A,2024-05-02,"1"5,`              | "there's text after a cell's closing quote"
-  bare_cr     | "A,2024-05-02,1,\rB"              | stray_cr
-  quoted_cr   | "A,2024-05-02,1,\"\rB\""          | stray_cr
-  ditto_mark  | `A,2024-05-02,1,"`                | open_quote
-  long_note   | "B,2024-05-02,dry,\"pipe\nbent\"" | open_quote
-}
-
-// Each of these is read without complaint.
-table GoodLine | text: Str {
-  reading      | "A,2024-05-01,1,"
-  blank        | ""
-  commas       | ",,,"
-  quoted_note  | `B,2024-05-02,dry,"2"" pipe, bent"`
-}
-
-test "a bad line is named and stops the report, whatever is around it" (
-  above: List<GoodLine>,
-  below: List<GoodLine>,
-  has_crlf: Bool,
-) with scenarios {
-  ending = if has_crlf { "\r\n" } else { "\n" }
-  top = "site,date,depth,notes{ending}" + above.map(line => "{line.text}{ending}").join("")
-  bottom = below.map(line => "{ending}{line.text}").join("")
-  line_number = 2 + above.size
-  with_tool(() => {
-    scenarios.write_file("good", "{header}A,2024-05-01,1\n")
-    for bad in BadLine.all {
-      expect run_command("{three_days} --year 2024 good - good", input: "{top}{bad.text}{bottom}")
-        == refusal(1, "standard input, line {line_number}: {bad.message}")
-    }
-  })
-}
-
-test "a log that's cut off in a quote, or isn't UTF-8, is refused" with scenarios {
-  good = "{header}A,2024-05-01,1\n"
-  with_tool(() => {
-    expect run_command("{three_days} -", input: "{good}A,2024-05-02,\"1")
-      == refusal(1, "standard input, line 3: {open_quote}")
-    expect run_command("{three_days} -", input: concat([good, "R", [0xed], "o,2024-05-02,1\n"]))
-      == refusal(1, "standard input, line 3: the data isn't valid UTF-8")
-  })
-}
-
-test "a log that can't be used stops the run before anything is reported" with scenarios {
-  with_tool(() => {
-    scenarios.write_file("good", "{header}A,2024-05-01,1\n")
-    scenarios.write_file("bad", "{header}A,2024-05-01,1\nA,2024-05-02,wet\n")
-    expect run_command("{three_days} good bad") == refusal(
-      1,
-      `bad, line 3: "wet" isn't a depth: write a number, dry, or nothing if it's missing`,
-    )
-    expect run_command("{three_days} good absent") == refusal(2, `"absent": no such file or folder`)
-    expect run_command("{three_days} -", input: header)
-      == refusal(1, "standard input, line 1: {no_rows}")
-  })
-}
-
-test "a log that fails partway through isn't taken for a shorter one" with scenarios {
-  // The log takes several reads, and only its last row is dry.
-  wet = "A,2024-05-01,1\nA,2024-05-02,1\nA,2024-05-03,1\n"
-  with_tool(() => {
-    scenarios.write_file("log", "{header}{wet.repeat(4000)}A,2024-05-02,99\n")
-
-    // Each call on the disk fails in turn, until the log is read before the failure is due.
-    for good_calls in 0..100 {
-      scenarios.main_host().edit_disk(disk => disk.failing_calls = [good_calls])
-      ran = run_command("{three_days} log")
-      if ran != refusal(2, `"log": the system reported an error`) {
-        expect good_calls > 2 and ran.exit_code == 0 and ran.stdout.contains("\nA, 2024: failed\n")
-        return
-      }
-    }
-
-    panic("the log was never read")
   })
 }
 
@@ -427,7 +282,7 @@ test "the whole report matches the model, for seasons of up to a year" (seed: u6
 
 // Returns a row for each depth, from the date `first` on. A bar starts the next day, and a comma
 // the next hour. A day with one reading is written without a time, and a day that's _ has no row.
-fn rows_from(site: Str, first: Int, depths: Str) -> Text {
+pub fn rows_from(site: Str, first: Int, depths: Str) -> Text {
   var text = "", date = first
   for day in depths.split('|') {
     for hour, depth in day.split(',').list() {
@@ -682,13 +537,6 @@ test "a name in the table is quoted only for a comma or a quote" with scenarios 
   })
 }
 
-test "a bad log stops the table before its header" with scenarios {
-  with_tool(() => {
-    expect run_command("{three_days} --table -", input: "{header}A,2024-05-01,1\nA,2024-05-02\n")
-      == refusal(1, "standard input, line 3: the row has 2 cells, but the header has 3")
-  })
-}
-
 test "an afternoon's dip ends a run, unless days are judged by their means" with scenarios {
   options = "--start 05-01 --end 05-04 --depth 12 --days 3"
   log = header + rows_from("MW-1", 2024_0501, "8,9,11,9|10,11,13,11|10,11,14,12|11,13,16,14")
@@ -887,186 +735,5 @@ test "--daily-mean takes no saturated day away, and leaves the same days missing
     for at, was in output_of(options, log).lines() {
       expect by_mean[at] == was or by_mean[at] == was.replace("failed,0", "met,1")
     }
-  })
-}
-
-test "a bad line stops the report under --daily-mean too" with scenarios {
-  with_tool(() => {
-    for bad in BadLine.all {
-      log = "site,date,depth,notes\nA,2024-05-01,1,\n{bad.text}"
-      expect run_command("{three_days} --daily-mean -", input: log)
-        == refusal(1, "standard input, line 3: {bad.message}")
-    }
-  })
-}
-
-test "a log that's named twice is averaged in once" with scenarios {
-  expected = """
-    Growing season: 05-01 to 05-01
-    Saturated: depth to water of 12 or less, as the mean of the day's readings
-    Required: 1 saturated day
-
-    A, 2024: failed
-      Season                2024-05-01 (1 day)
-      Days                  0 saturated, 1 not saturated, 0 missing
-      Longest recorded run  none
-      Longest possible run  none
-
-    """
-
-  with_tool(() => {
-    scenarios.write_file("a.csv", "{header}A,2024-05-01,10\n")
-    scenarios.write_file("b.csv", "{header}A,2024-05-01,15\n")
-    expect run_command("{one_day} --daily-mean a.csv a.csv b.csv ./a.csv")
-      == CommandResult { stdout: expected }
-  })
-}
-
-test "a copy is another log, and a row with a missing reading is a row" with scenarios {
-  log = "site,date,depth,note\r\nA,2024-05-01,10,\"Saw frogs, newts, and 2\"\" of rain\"\r\n"
-  with_tool(() => {
-    scenarios.write_file("a.csv", log)
-    scenarios.write_file("copy/a.csv", log)
-    scenarios.write_file("b.csv", "{header}A,2024-05-01,15\n")
-    scenarios.write_file("c.csv", "{header}C,2024-05-01,\n")
-    expect run_command("{one_day} --daily-mean --table a.csv copy/a.csv b.csv c.csv")
-      == CommandResult { stdout: "site,2024,2024 run\nA,met,1\nC,undetermined,0\n" }
-  })
-}
-
-type Download = first | copy_of_first | second
-
-// The ways to name a file. Each is what comes before the file's own name.
-table Route   | prefix: Str {
-  plain       | "logs/"
-  dotted      | "./logs/"
-  roundabout  | "logs/../logs//"
-  absolute    | "/here/logs/"
-  symlink     | "soft-"
-  two_links   | "softer-"
-  folder_link | "shortcut/"
-  hard_link   | "hard-"
-}
-
-fn make_routes() {
-  scenarios.main_host().edit_disk(disk => {
-    with Fs, Disk, FileInfo, FileControl = edit disk {
-      file_details.make_symlink("logs", "shortcut")
-      for file in Download.all {
-        real = system.any_path("logs/{file.name}")
-        soft = system.any_path("soft-{file.name}")
-        file_details.make_symlink(real, soft)
-        file_details.make_symlink(soft, system.any_path("softer-{file.name}"))
-        file_details.make_hard_link(real, system.any_path("hard-{file.name}"))
-      }
-    } catch e {
-      panic("a test's links can be made: {e}")
-    }
-  })
-}
-
-test "each file that's named counts exactly once, however it's named" (
-  namings: List<(Route, Download)>,
-) with scenarios {
-  // Standard input has a depth of 12 + n for each site n, and a file has 11. So site n is met
-  // exactly when n or more files were averaged in.
-  sites = [1, 2, 3, 4]
-  input = header + sites.map(site => "{site},2024-05-01,{12 + site}\n").join("")
-  rows = sites.map(site => "{site},2024-05-01,11\n")
-  file_count = Set.of(namings.map(((_, file)) => file.name)).size
-  expected = sites.map(site => if site <= file_count { "{site},met,1" } else { "{site},failed,0" })
-  logs = namings.map(((route, file)) => "{route.prefix}{file.name} ").join("")
-  with_tool(() => {
-    scenarios.write_file("logs/first", header + rows.join(""))
-    scenarios.write_file("logs/copy_of_first", header + rows.join(""))
-    scenarios.write_file("logs/second", header + rows.reversed().join(""))
-    make_routes()
-    expect run_command("{one_day} --daily-mean --table {logs}-", input: input)
-      == CommandResult { stdout: "site,2024,2024 run\n{expected.join("\n")}\n" }
-  })
-}
-
-test "the first log that can't be used is the one that's reported" with scenarios {
-  with_tool(() => {
-    scenarios.write_file("good", "{header}A,2024-05-01,1\n")
-    scenarios.write_file("bad", "{header}A,2024-05-01\n")
-    scenarios.main_host().edit_disk(disk => disk.denied = ["locked"])
-    expect run_command("{one_day} good ./bad bad {each("absent", "locked", "x".repeat(300))}")
-      == refusal(1, "./bad, line 2: the row has 2 cells, but the header has 3")
-    expect run_command("{one_day} good good locked bad") == refusal(2, `"locked": access is denied`)
-  })
-}
-
-test "a cell with a line break is refused, at the line where its row starts" with scenarios {
-  noted = "site,date,depth,note\n"
-  (log, line_number, message) = each(
-    ("{noted}A,2024-05-01,5,\"\nA2024-05-01,40,\"\n", 2, open_quote),
-    ("date,note,site,depth\n2024-05-01,\"\n2024-05-02,\",A,5\n", 2, open_quote),
-    ("{noted}A,2024-05-01,5,\nB,2024-05-01,5,\"Checked the well\nCap was loose\"\n", 3, open_quote),
-    ("{noted}A,2024-05-01,5,\"\rA,2024-05-01,40,\"\n", 2, stray_cr),
-  )
-  with_tool(() => {
-    scenarios.write_file("wells.csv", log)
-    expect run_command("{one_day} wells.csv")
-      == refusal(1, "wells.csv, line {line_number}: {message}")
-  })
-}
-
-test "a download that came out empty stops the report" with scenarios {
-  with_tool(() => {
-    scenarios.write_file("a.csv", "{header}A,2024-05-01,5\n")
-    scenarios.write_file("b.csv", "{header}\n,,\n")
-    expect run_command("{one_day} a.csv b.csv") == refusal(1, "b.csv, line 1: {no_rows}")
-  })
-}
-
-table Filler | text: Str       | is_row: Bool {
-  blank      | ""              | false
-  spaces     | "  "            | false
-  commas     | ",,"            | false
-  more       | `,"", ,,`       | false
-  reading    | "2024-05-01,5"  | true
-  no_reading | "2024-05-01,"   | true
-  other_year | "1999-12-31,NA" | true
-}
-
-type LogCount = Int where 1 <= it <= 3
-
-test "each log either has its well in the report, or is named in a refusal" (
-  lines: List<(LogCount, Filler)>,
-  count: LogCount,
-) with scenarios {
-  // The last log is standard input.
-  names = ["first", "second", "standard input"][3 - count..]
-  var logs = List.filled(count, "{header}"), has_row = List.filled(count, false)
-  for (number, line) in lines {
-    at = number % count
-    logs[at] += if line.is_row { "{names[at]},{line.text}\n" } else { "{line.text}\n" }
-    if line.is_row { has_row[at] = true }
-  }
-
-  with_tool(() => {
-    var arguments = "{one_day} --year 2024 --table"
-    for at, name in names[..count - 1] {
-      scenarios.write_file(name, logs[at])
-      arguments += " {name}"
-    }
-
-    ran = run_command("{arguments} -", input: logs[count - 1])
-    if has_row.find(false) is some(at) {
-      expect ran == refusal(1, "{names[at]}, line 1: {no_rows}")
-    } else {
-      expect ran.exit_code == 0 and ran.stdout.lines()[1..].map(row => row.cut(',').0) == names
-    }
-  })
-}
-
-test "a joiner at the end of a name doesn't split its site, but one inside does" with scenarios {
-  log = header
-    + "Marsh,2024-05-01,5\nMarsh\u{200d},2024-05-01,40\n\u{200c} Marsh \u{200d} ,2024-05-01,6\n"
-    + "Fen\u{200c}A,2024-05-01,5\nFenA,2024-05-01,40\n"
-  with_tool(() => {
-    expect output_of("{one_day} --table", log)
-      == "site,2024,2024 run\nFenA,failed,0\nFen\u{200c}A,met,1\nMarsh,failed,0\n"
   })
 }
