@@ -60,6 +60,83 @@ test "a run can span logs, and sites are listed by name and then year" with scen
   })
 }
 
+test "each site gets its own years, and rows outside the season lengthen no run" with scenarios {
+  log = header
+    + rows_from("Marsh", 2022_0428, "8|8|8|8|8|20|8|8|8|8|8")
+    + rows_from("Marsh", 2024_0501, "20|8|8|8|20")
+    + rows_from("Pool", 2023_0501, "8|8|8|8|8")
+  expected = """
+    Growing season: 05-01 to 05-05
+    Saturated: depth to water of 12 or less, in every reading of the day
+    Required: 3 saturated days in a row
+
+    Marsh, 2022: failed
+      Season                2022-05-01 to 2022-05-05 (5 days)
+      Days                  4 saturated, 1 not saturated, 0 missing
+      Longest recorded run  2022-05-01 to 2022-05-02 (2 days)
+      Longest possible run  2022-05-01 to 2022-05-02 (2 days)
+
+    Marsh, 2023: undetermined
+      Season                2023-05-01 to 2023-05-05 (5 days)
+      Days                  0 saturated, 0 not saturated, 5 missing
+      Longest recorded run  none
+      Longest possible run  2023-05-01 to 2023-05-05 (5 days)
+      Gap that matters      2023-05-01 to 2023-05-05 (5 days)
+
+    Marsh, 2024: met
+      Season                2024-05-01 to 2024-05-05 (5 days)
+      Days                  3 saturated, 2 not saturated, 0 missing
+      Longest recorded run  2024-05-02 to 2024-05-04 (3 days)
+
+    Pool, 2023: met
+      Season                2023-05-01 to 2023-05-05 (5 days)
+      Days                  5 saturated, 0 not saturated, 0 missing
+      Longest recorded run  2023-05-01 to 2023-05-05 (5 days)
+
+    """
+
+  with_tool(() => {
+    expect output_of("--start 05-01 --end 05-05 --depth 12 --days 3", log) == expected
+  })
+}
+
+test "a gap is only shown if it could change the verdict" with scenarios {
+  log = header + rows_from("Sedge", 2024_0501, "|20|8|8||8|_|20")
+  expected = """
+    Growing season: 05-01 to 05-10
+    Saturated: depth to water of 12.5 or less, in every reading of the day
+    Required: 3 saturated days in a row
+
+    Sedge, 2024: undetermined
+      Season                2024-05-01 to 2024-05-10 (10 days)
+      Days                  3 saturated, 2 not saturated, 5 missing
+      Longest recorded run  2024-05-03 to 2024-05-04 (2 days)
+      Longest possible run  2024-05-03 to 2024-05-07 (5 days)
+      Gap that matters      2024-05-05 (1 day)
+
+    """
+
+  with_tool(() => {
+    expect output_of("--start 05-01 --end 05-10 --depth 12.5 --days 3", log) == expected
+  })
+}
+
+test "a log is read as a spreadsheet saves it" with scenarios {
+  lines = [
+    "\u{feff}Depth, Notes ,DATE, Site",
+    "12,,2024-05-01 6:30, Oak Rise ",
+    ",,,",
+    "-1.5,ponded,2024-05-02T23:30:00-08:00,Oak Rise",
+    "NaN,,2024-05-02 12:00,Oak Rise",
+    "DRY,,2024-05-03T00:30:00+10:00,Oak Rise",
+    "4,,2024-05-04,Oak Rise",
+  ]
+  with_tool(() => {
+    expect output_of("--start 05-01 --end 05-04 --depth 12 --days 3 --table", lines.join("\r\n"))
+      == "site,2024,2024 run\nOak Rise,failed,2\n"
+  })
+}
+
 test "a reader that goes away ends the tool with 141" with scenarios {
   form = each("", "--table ")
   with_tool(() => {

@@ -166,6 +166,17 @@ test "the first log that can't be used is the one that's reported" with scenario
   })
 }
 
+test "a date that doesn't exist is reported before a later log that's absent" with scenarios {
+  with_tool(() => {
+    scenarios.write_file("good.csv", "{header}A,2024-05-01,5\n")
+    scenarios.write_file("bad.csv", "{header}A,2024-05-01,5\nA,2023-02-29,5\n")
+    expect run_command("{one_day} good.csv bad.csv absent.csv") == refusal(
+      1,
+      `bad.csv, line 3: "2023-02-29" isn't a date such as 2024-05-01 or 2024-05-01 06:30`,
+    )
+  })
+}
+
 test "a log that fails partway through isn't taken for a shorter one" with scenarios {
   // The log takes several reads, and only its last row is dry.
   wet = "A,2024-05-01,1\nA,2024-05-02,1\nA,2024-05-03,1\n"

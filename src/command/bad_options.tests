@@ -13,7 +13,7 @@ table BadYearsMet | options: Str                                  | message: Str
 
 test "criteria that make no sense are refused" with scenarios {
   with_tool(() => {
-    expect run_command("--start 05-01 --end 05-03 --depth -30 --days 3 -") == refusal(
+    expect run_command("--start 05-01 --end 05-03 --depth {each(-30, -12)} --days 3 -") == refusal(
       2,
       "--depth: can't be negative, since depth is measured down from the ground (see --help)",
     )

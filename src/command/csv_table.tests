@@ -37,6 +37,22 @@ test "without --year, the table judges every site in the years of all of them" w
   })
 }
 
+test "a row between two winters adds the next one to the table" with scenarios {
+  log = header
+    + rows_from("Fen", 2023_0226, "20|8|8|8")
+    + rows_from("Fen", 2024_0226, "20|8|8|8")
+    + rows_from("Fen", 2024_0701, "8")
+  expected = """
+    site,2022-2023,2022-2023 run,2023-2024,2023-2024 run,2024-2025,2024-2025 run
+    Fen,undetermined,2,met,3,undetermined,0
+
+    """
+
+  with_tool(() => {
+    expect output_of("--start 12-01 --end 02-29 --depth 12 --days 3 --table", log) == expected
+  })
+}
+
 test "a name in the table is quoted only for a comma or a quote" with scenarios {
   cell = each("Río Seco", "#4", "=A1", "-1", "a;b", "Bob's", `\.`, `"a,b"`, `"2"" pipe"`)
   with_tool(() => {

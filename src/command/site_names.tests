@@ -20,3 +20,13 @@ test "a joiner at the end of a name doesn't split its site, but one inside does"
       == "site,2024,2024 run\nFenA,failed,0\nFen\u{200c}A,met,1\nMarsh,failed,0\n"
   })
 }
+
+test "names that differ in case are two sites, but those that print alike are one" with scenarios {
+  log = header
+    + "marsh,2024-05-01,40\nRío Seco,2024-05-01,5\nMarsh,2024-05-01,5\n"
+    + "Ri\u{301}o\u{a0}Seco,2024-05-01,40\n=A1,2024-05-01,-99\n"
+  with_tool(() => {
+    expect output_of("{one_day} --table", log)
+      == "site,2024,2024 run\n=A1,met,1\nMarsh,met,1\nRío Seco,failed,0\nmarsh,failed,0\n"
+  })
+}
