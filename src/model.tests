@@ -1,10 +1,16 @@
 // A slow, plain version of the whole report, written from README.md and NOTES.md. It shares no code
 // with the program, and has a calendar of its own.
+//
+// It works on a season as a letter for each day: W for wet, . for dry and ? for missing.
 
-// A date is the number YYYYMMDD, and a day of the year is MMDD. A row's letter is W for a wet
-// reading, . for a dry one and ? for a missing one.
-pub data Entry { site: Text, date: Int, cell: Text, letter: Text }
+// The deepest water that counts as saturated, which the program has to be given as --depth.
+pub const max_depth = 30
 
+// One row of a log. A date is the number YYYYMMDD. `cell` is the reading as it's written: a depth,
+// dry, or nothing if it's missing.
+pub data Entry { site: Text, date: Int, cell: Text }
+
+// `start` and `end` are days of the year, as the numbers MMDD.
 pub data Criteria {
   start: Int,
   end: Int,
@@ -97,21 +103,26 @@ fn hundredths(cell: Str) -> Int {
   "{whole}{(fraction else "").pad_end(2, '0')}".to_int() else panic("the cell is a depth")
 }
 
-fn letter_by_mean(day: [Entry]) -> Text {
+// Judges a day from its cells, leaving out the blank ones.
+fn letter_of(day: [Entry], uses_mean: Bool) -> Text {
   cells = day.filter(entry => entry.cell != "").map(entry => entry.cell)
   if cells.is_empty() { return "?" }
   if cells.has("dry") { return "." }
-  if cells.sum(cell => hundredths(cell)) <= 3000 * cells.size { "W" } else { "." }
+
+  depths = cells.map(cell => hundredths(cell))
+  limit = 100 * max_depth
+  is_wet = if uses_mean {
+    depths.sum() <= limit * depths.size
+  } else {
+    depths.all(depth => depth <= limit)
+  }
+
+  if is_wet { "W" } else { "." }
 }
 
 fn letters_of(entries: [Entry], criteria: Criteria, year: Int) -> Text {
   criteria.dates(year)
-    .map(date => {
-      day = entries.filter(entry => entry.date == date)
-      if criteria.uses_mean { return letter_by_mean(day) }
-      seen = day.map(entry => entry.letter).join("")
-      if seen.contains(".") { "." } else if seen.contains("W") { "W" } else { "?" }
-    })
+    .map(date => letter_of(entries.filter(entry => entry.date == date), criteria.uses_mean))
     .join("")
 }
 
@@ -196,14 +207,13 @@ fn years_of(entries: [Entry], criteria: Criteria) -> List<Int> {
   List.filled_by(years[years.size - 1] - years[0] + 1, offset => years[0] + offset)
 }
 
-// The depth limit is always 30.
 pub fn expected_report(entries: [Entry], criteria: Criteria) -> Text {
   days = if criteria.required == 1 { "day" } else { "days in a row" }
   var text = "Growing season: {day_text(criteria.start)} to {day_text(criteria.end)}\n"
   text += if criteria.uses_mean {
-    "Saturated: depth to water of 30 or less, as the mean of the day's readings\n"
+    "Saturated: depth to water of {max_depth} or less, as the mean of the day's readings\n"
   } else {
-    "Saturated: depth to water of 30 or less, in every reading of the day\n"
+    "Saturated: depth to water of {max_depth} or less, in every reading of the day\n"
   }
 
   text += "Required: {criteria.required} saturated {days}\n"

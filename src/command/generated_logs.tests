@@ -2,10 +2,11 @@
 import random
 import server/scenarios { CommandResult, run_command }
 import /src/main { header, output_of, verdicts, with_tool }
-import /src/model { Criteria, Entry }
+import /src/model { Criteria, Entry, max_depth }
 
-// The model's season is the four days from 12-30 to 01-02, with a day to spare on each side.
-const model_dates = [
+// The season of `simple_verdict` is the four days from 12-30 to 01-02, with a day to spare on each
+// side.
+const simple_dates = [
   "2023-12-29", "2023-12-30", "2023-12-31", "2024-01-01", "2024-01-02", "2024-01-03",
 ]
 
@@ -27,19 +28,21 @@ type Offset = Int where 0 <= it <= 5
 type FewDays = Int where 1 <= it <= 5
 type Well = east | west
 
-table Cell | text: Str | letter: Str {
-  ponded   | "-4"      | "W"
-  at_limit | "30.0"    | "W"
-  too_deep | "30.01"   | "."
-  dry_well | "dry"     | "."
-  blank    | ""        | ""
+table Cell | text: Str {
+  ponded   | "-4"
+  at_limit | "30.0"
+  too_deep | "30.01"
+  dry_well | "dry"
+  blank    | ""
 }
 
-fn model_verdict(rows: [(Well, Offset, Cell)], well: Well, required: Int) -> Str {
+// A second, smaller model, which gives only a verdict.
+fn simple_verdict(rows: [(Well, Offset, Cell)], well: Well, required: Int) -> Str {
   var letters = ""
   for offset in 1..=4 {
-    seen = rows.filter(row => row.0 == well and row.1 == offset).map(row => row.2.letter).join("")
-    letters += if seen == "" { "?" } else if seen.contains(".") { "." } else { "W" }
+    seen = rows.filter(row => row.0 == well and row.1 == offset).map(row => row.2)
+    has_dry = seen.any(cell => cell is :too_deep | :dry_well)
+    letters += if seen.all(cell => cell is :blank) { "?" } else if has_dry { "." } else { "W" }
   }
 
   run = "W".repeat(required)
@@ -47,15 +50,13 @@ fn model_verdict(rows: [(Well, Offset, Cell)], well: Well, required: Int) -> Str
   if letters.replace("?", "W").contains(run) { "undetermined" } else { "failed" }
 }
 
-fn entry(site: Str, date: Int, cell: Cell) -> Entry {
-  Entry { site, date, cell: cell.text, letter: cell.letter }
-}
+fn entry(site: Str, date: Int, cell: Cell) -> Entry { Entry { site, date, cell: cell.text } }
 
-// Most depths are so near the limit of 30 that a day's mean is often exactly that.
+// Most depths are so near the model's limit that a day's mean is often exactly that.
 fn reading_near_limit(site: Str, date: Int, edit rng: random.Rng) -> Entry {
   if rng.below(5) == 0 { return entry(site, date, Cell.all[rng.below(5)]) }
   cell = ["29.7", "29.8", "29.9", "29.99", "30", "30.01", "30.1", "30.2", "64"][rng.below(9)]
-  Entry { site, date, cell, letter: if cell.starts_with("29") or cell == "30" { "W" } else { "." } }
+  Entry { site, date, cell }
 }
 
 // Shuffles the rows, deals them out to a file and standard input, whose columns are in different
@@ -78,7 +79,7 @@ fn expect_model_report(entries: [Entry], criteria: Criteria, edit rng: random.Rn
 
   // A log that was dealt no row would be refused.
   logs = if file == header { "-" } else if input.lines().size == 1 { "log" } else { "log -" }
-  options = "{season} {years}{rule}--depth 30 --days {criteria.required} {logs}"
+  options = "{season} {years}{rule}--depth {max_depth} --days {criteria.required} {logs}"
   scenarios.write_file("log", file)
   expect_both_forms(options, input, entries, criteria)
   if criteria.years.is_empty() { return }
@@ -122,12 +123,12 @@ test "verdicts match a simple model, whichever way round the rows come" (
   required: FewDays,
 ) with scenarios {
   lines = ["east,2023-12-30,", "west,2023-12-30,"].map(line => "{line}")
-    + rows.map(((well, offset, cell)) => "{well.name},{model_dates[offset]},{cell.text}")
-  expected = Well.all.map(well => "{well.name}, 2023-2024: {model_verdict(rows, well, required)}")
+    + rows.map(((well, offset, cell)) => "{well.name},{simple_dates[offset]},{cell.text}")
+  expected = Well.all.map(well => "{well.name}, 2023-2024: {simple_verdict(rows, well, required)}")
   with_tool(() => {
     for ordered in [lines, lines.reversed()] {
       found = verdicts(
-        "--start 12-30 --end 01-02 --depth 30 --days {required}",
+        "--start 12-30 --end 01-02 --depth {max_depth} --days {required}",
         header + ordered.join("\n"),
       )
       expect found.filter(line => line.contains("2023-2024")) == expected
@@ -218,7 +219,7 @@ test "the whole report matches the model under either rule, with many readings a
 test "--daily-mean takes no saturated day away, and leaves the same days missing" (seed: u64)
     with scenarios {
   // In a season of one day, a site's verdict says what that day counts as.
-  options = "--start 05-01 --end 05-01 --depth 30 --days 1 --table"
+  options = "--start 05-01 --end 05-01 --depth {max_depth} --days 1 --table"
   var rng = random.new(seed), log = "{header}"
   for site in 0..40 {
     for _ in 0..=rng.below(4) {
