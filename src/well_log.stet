@@ -10,6 +10,7 @@ pub data BadLog { line: Int, problem: Problem }
 
 pub type Problem =
   | not_csv(csv.ErrorKind)
+  | line_break(LineBreak)
   | no_header
   | no_rows
   | missing_column(Text)
@@ -20,13 +21,16 @@ pub type Problem =
   | bad_depth(Text)
   | undeclared_code(F64)
 
-const line_break_advice = "look for a stray quote, or put the note on one line"
+// The two ways in which a cell can hold a line break.
+pub table LineBreak | message: Str {
+  open_quote        | "a quote isn't closed on this line"
+  stray_cr          | "a CR isn't followed by an LF"
+}
 
 pub fn Problem.message(self) -> Text {
   match self {
-    :not_csv(:unclosed_quote) => "a quote isn't closed on this line: {line_break_advice}"
-    :not_csv(:bare_cr) => "a CR isn't followed by an LF: {line_break_advice}"
     :not_csv(kind) => "{kind.message()}"
+    :line_break(kind) => "{kind.message}: look for a stray quote, or put the note on one line"
     :no_header => "the log is empty, and needs a header such as site,date,depth"
     :no_rows => "the log has no rows after its header"
     :missing_column(name) => "the header has no column called {name}"
@@ -60,18 +64,18 @@ spec fn is_only_column(cells: [Text], column: Int, name: Str) -> Bool {
 }
 
 // Whether each part of `row` is what its own cell says.
-spec fn spells(cells: [Text], columns: Columns, missing_codes: [F64], row: Row) -> Bool {
+spec fn spells_row(cells: [Text], columns: Columns, missing_codes: [F64], row: Row) -> Bool {
   cells.size == columns.count
     and cells.get(columns.site) is some(name)
     and row.site == site_name(name)
     and cells.get(columns.date) is some(date)
     and unicode.trim(date).starts_with("{row.date}")
     and cells.get(columns.depth) is some(depth)
-    and means(unicode.trim(depth), missing_codes, row.reading)
+    and spells_reading(unicode.trim(depth), missing_codes, row.reading)
 }
 
 // Only a number that's no code for a missing reading is a depth, and nothing unclear is missing.
-spec fn means(cell: Str, missing_codes: [F64], reading: Reading) -> Bool {
+spec fn spells_reading(cell: Str, missing_codes: [F64], reading: Reading) -> Bool {
   match reading {
     :depth(depth) => cell.to_float() is some(number)
       and identical(number, depth)
@@ -89,9 +93,10 @@ spec fn could_be_measured(depth: F64) -> Bool {
   -6999.0 < depth <= -1000.0 or -999.0 < depth < 6999.0
 }
 
-// Takes a log a line at a time, so that its size doesn't matter.
+// Takes a log a line at a time, so that its size doesn't matter. `columns` is none until the header
+// has been read, and `has_rows` says whether any row has followed it.
 pub unique type Parser {
-  rows: csv.LineReader,
+  reader: csv.LineReader,
   missing_codes: List<F64>,
   columns: Columns? = none,
   pub readonly has_rows: Bool = false,
@@ -102,7 +107,7 @@ pub fn Parser.new(missing_codes: [F64] = []) -> Parser {
     and result.columns is none
     and not result.has_rows
 
-  Parser { rows: csv.line_reader(','), missing_codes }
+  Parser { reader: csv.line_reader(','), missing_codes }
 }
 
 // Returns this line's row, if it has one.
@@ -113,39 +118,28 @@ pub fn Parser.add_line(edit self, line: [u8]) -> Row? {
       given == line and match outcome {
         :invalid(_) => false
         :need_input => result is none
-        :row if is_empty_row(@rows.row) => result is none
+        :row if is_empty_row(@reader.row) => result is none
         :row => @columns is not none and (result is none) == (old @columns is none)
       }
     }
   }
 
   // No line is ever taken for part of another row, since none leaves a row open for the next.
-  claim if succeeds { not @rows.is_mid_row() }
+  claim if succeeds { not @reader.is_mid_row() }
 
   claim if succeeds and result is some(row) {
-    @columns is some(columns) and spells(@rows.row, columns, @missing_codes, row)
+    @columns is some(columns) and spells_row(@reader.row, columns, @missing_codes, row)
   }
 
   claim if succeeds { @has_rows == (old @has_rows or result is not none) }
   claim identical(@missing_codes, old @missing_codes)
     and (old @columns is none or @columns == old @columns)
   claim if succeeds and old @columns is none and @columns is some(columns) {
-    is_header(@rows.row, columns)
+    is_header(@reader.row, columns)
   }
 
-  outcome = @rows.add_line(line)
-  if outcome is :invalid(kind) {
-    fail BadLog { line: @rows.error_line(), problem: :not_csv(kind) }
-  }
-
-  // CSV lets a quoted cell hold line breaks, but nothing can tell such a note from the rows between
-  // two stray quotes.
-  if @rows.is_mid_row() {
-    fail BadLog { line: @rows.line, problem: :not_csv(:unclosed_quote) }
-  }
-
-  if outcome is :need_input { return none }
-  @read_cells() catch problem { fail BadLog { line: @rows.line, problem } }
+  outcome = @reader.add_line(line)
+  @read_line(outcome) catch problem { fail BadLog { line: @reader.line, problem } }
 }
 
 // Fails if the log stops before its first row.
@@ -156,19 +150,34 @@ pub fn Parser.finish(self) {
   if not @has_rows { fail BadLog { line: 1, problem: :no_rows } }
 }
 
-fn Parser.read_cells(edit self) -> Row? {
-  // The CSV reader only refuses a CR outside quotes.
-  if @rows.row.any(cell => cell.has('\r')) { fail Problem.not_csv(:bare_cr) }
+// Reads the line that the CSV reader was just given.
+fn Parser.read_line(edit self, outcome: csv.LineResult) -> Row? {
+  if find_line_break(@reader, outcome) is some(kind) { fail Problem.line_break(kind) }
+  if outcome is :invalid(kind) { fail Problem.not_csv(kind) }
+  if outcome is :need_input { return none }
 
   // A spreadsheet saves an empty row as commas.
-  if @rows.row.all(cell => cell.is_blank()) { return none }
+  if @reader.row.all(cell => cell.is_blank()) { return none }
   if @columns is some(columns) {
     @has_rows = true
-    return read_row(@rows.row, columns, @missing_codes)
+    return read_row(@reader.row, columns, @missing_codes)
   }
 
-  @columns = read_header(@rows.row)
+  @columns = read_header(@reader.row)
   none
+}
+
+// No cell may hold a line break. CSV allows one in quotes, but nothing can tell such a note from
+// the rows between two stray quotes.
+fn find_line_break(reader: csv.LineReader, outcome: csv.LineResult) -> LineBreak? {
+  match outcome {
+    :invalid(:unclosed_quote) => :open_quote
+    :invalid(:bare_cr) => :stray_cr
+    :invalid(_) => none  // The line is refused for its other mistake.
+    _ if reader.is_mid_row() => :open_quote
+    :row if reader.row.any(cell => cell.has('\r')) => :stray_cr
+    :row | :need_input => none
+  }
 }
 
 fn read_header(cells: [Text]) -> Columns {
@@ -193,7 +202,7 @@ fn find_column(names: [Text], wanted: Str) -> Size {
 }
 
 fn read_row(cells: [Text], columns: Columns, missing_codes: [F64]) -> Row {
-  claim if succeeds { spells(cells, columns, missing_codes, result) }
+  claim if succeeds { spells_row(cells, columns, missing_codes, result) }
 
   if cells.size != columns.count { fail Problem.wrong_cell_count(cells.size, columns.count) }
 
@@ -242,7 +251,7 @@ fn is_time(clock: Str) -> Bool {
 }
 
 fn read_depth(cell: Str, missing_codes: [F64]) -> Reading {
-  claim if succeeds { means(cell, missing_codes, result) }
+  claim if succeeds { spells_reading(cell, missing_codes, result) }
 
   word = cell.lower_ascii()
   if word is "" | "na" | "nan" { return :missing }
