@@ -91,74 +91,8 @@ test "each other mistake is reported with its line" {
   expect complaint("site,date,depth,Depth") == "1: the header has two columns called depth"
   expect complaint("{header}\nA,2024-05-01,30,5") == "3: the row has 4 cells, but the header has 3"
   expect complaint("{header}A,2024-05-01") == "2: the row has 2 cells, but the header has 3"
-  expect complaint("{header}\"A,2024-05-01,1\nA,2024-05-02,1") == "2: {open_quote}"
-  expect complaint("{header}\"A\nB\",2024-05-01,1") == "2: {open_quote}"
   expect complaint("{header}{each(" ", "A\u{1b}", "é\tB")},2024-05-01,1")
     == "2: the site's name is blank or has a control character"
-}
-
-// To CSV, two ditto marks are one quoted cell that holds all that's between them.
-test "a row that a stray quote would swallow is never lost" {
-  log = each(
-    "site,date,depth,notes\nA,2024-05-01,1,\"\nA,2024-05-01,99,\"",
-    "notes,site,date,depth\n\",A,2024-05-01,99\n\",A,2024-05-02,1",
-    "date,notes,site,depth\n2024-05-01,\",A,99\n2024-05-02 6:30,\",A,1",
-    "site,date,depth,notes\nA,2024-05-01,1,\"new\nA, 2024-05-02 ,99,\nA,2024-05-03,1,pipe 6\"",
-  )
-  expect complaint(log) == "2: {open_quote}"
-}
-
-test "nor is one that has a mistake of its own" {
-  swallowed = each("A,5/2/2024,99,", "A,2024-05-02 24:00,99,", "A,,99,", "A,2024-05-02,99")
-  expect complaint("site,date,depth,notes\nA,2024-05-02,1,\"\n{swallowed}\"") == "2: {open_quote}"
-}
-
-test "nor is one that the header would swallow" {
-  expect complaint("site,date,depth,\"\nA,2024-05-01,99,\"\nA,2024-05-02,1,") == "1: {open_quote}"
-}
-
-test "a note may have commas and dates, so long as it's on one line" {
-  note =
-    each("wet, cold, muddy,\nand windy", "visits:\n2024-05-01\n2024-05-08", "A,2024-05-01,1,\nx")
-  top = "site,date,depth,notes\nA,2024-05-01,1,"
-  expect complaint("{top}\"{note}\"") == "2: {open_quote}"
-  expect rows_of("{top}\"{note.replace("\n", "")}\"").size == 1
-}
-
-table Flaw   | date: Str          | depth: Str | extra_cells: Int {
-  flawless   | "2024-05-02"       | "99"       | 0
-  us_date    | "5/2/2024"         | "99"       | 0
-  midnight   | "2024-05-02 24:00" | "99"       | 0
-  no_date    | ""                 | "dry"      | 0
-  bad_depth  | "2024-05-02"       | ">50"      | 0
-  cell_short | "2024-05-02"       | "99"       | -1
-  cell_more  | "2024-05-02"       | "99"       | 1
-}
-
-// Writes a row with `note` in the column notes. Only the column spare is ever left out or doubled.
-fn line_for(columns: [Str], flaw: Flaw, note: Str) -> Text {
-  var cells = List<Text>()
-  for column in columns {
-    match column {
-      "site" => cells.push("A")
-      "date" => cells.push(flaw.date)
-      "depth" => cells.push(flaw.depth)
-      "notes" => cells.push(note)
-      else => cells.grow_by(1 + flaw.extra_cells, "")
-    }
-  }
-
-  cells.join(",")
-}
-
-test "stray quotes never make a good row and any other into one" (seed: u64) {
-  var rng = random.new(seed), columns = ["site", "date", "depth", "notes", "spare"]
-  rng.shuffle(edit columns)
-  flaw = each(Flaw.all)
-  (first, second) = each((Flaw.flawless, flaw), (flaw, Flaw.flawless))
-  opening = line_for(columns, first, each(`"`, `"new`, `"wet, cold`))
-  closing = line_for(columns, second, each(`"`, `pipe 6"`))
-  expect rows_of("{columns.join(",")}\n{opening}\n{closing}") fails BadLog { .. }
 }
 
 table Scrap | text: Str {
@@ -201,6 +135,71 @@ test "a line break is refused at the edge of a cell too" {
   )
   found = complaint("site,date,depth\n{row}\nA,2024-05-02,1")
   expect found.starts_with("2: ") and found.ends_with("put the note on one line")
+}
+
+test "a note may have commas and dates, so long as it's on one line" {
+  note =
+    each("wet, cold, muddy,\nand windy", "visits:\n2024-05-01\n2024-05-08", "A,2024-05-01,1,\nx")
+  top = "site,date,depth,notes\nA,2024-05-01,1,"
+  expect complaint("{top}\"{note}\"") == "2: {open_quote}"
+  expect rows_of("{top}\"{note.replace("\n", "")}\"").size == 1
+}
+
+// To CSV, two ditto marks are one quoted cell that holds all that's between them.
+test "a quote that's left open is refused at its own line, in any column or in the header" {
+  (log, line_number) = each(
+    ("site,date,depth,\"\nA,2024-05-01,99,\"\nA,2024-05-02,1,", 1),
+    ("site,date,depth\n\"A,2024-05-01,1\nA,2024-05-02,1", 2),
+    ("site,date,depth\n\"A\nB\",2024-05-01,1", 2),
+    ("site,date,depth,notes\nA,2024-05-01,1,\"\nA,2024-05-01,99,\"", 2),
+    ("notes,site,date,depth\n\",A,2024-05-01,99\n\",A,2024-05-02,1", 2),
+    ("date,notes,site,depth\n2024-05-01,\",A,99\n2024-05-02 6:30,\",A,1", 2),
+    ("site,date,depth,notes\nA,2024-05-01,1,\"new\nA, 2024-05-02 ,99,\nA,2024-05-03,1,pipe 6\"", 2),
+  )
+  expect complaint(log) == "{line_number}: {open_quote}"
+}
+
+test "an open quote is reported ahead of any mistake on the next line" {
+  next = each("A,5/2/2024,99,", "A,2024-05-02 24:00,99,", "A,,99,", "A,2024-05-02,99")
+  expect complaint("site,date,depth,notes\nA,2024-05-02,1,\"\n{next}\"") == "2: {open_quote}"
+}
+
+table Flaw   | date: Str          | depth: Str | extra_cells: Int {
+  flawless   | "2024-05-02"       | "99"       | 0
+  us_date    | "5/2/2024"         | "99"       | 0
+  midnight   | "2024-05-02 24:00" | "99"       | 0
+  no_date    | ""                 | "dry"      | 0
+  bad_depth  | "2024-05-02"       | ">50"      | 0
+  cell_short | "2024-05-02"       | "99"       | -1
+  cell_more  | "2024-05-02"       | "99"       | 1
+}
+
+// Writes a row with `note` in the column notes. Only the column spare is ever left out or doubled.
+fn line_for(columns: [Str], flaw: Flaw, note: Str) -> Text {
+  var cells = List<Text>()
+  for column in columns {
+    match column {
+      "site" => cells.push("A")
+      "date" => cells.push(flaw.date)
+      "depth" => cells.push(flaw.depth)
+      "notes" => cells.push(note)
+      else => cells.grow_by(1 + flaw.extra_cells, "")
+    }
+  }
+
+  cells.join(",")
+}
+
+test "two stray quotes never join two rows into one, whatever the order of the columns" (
+  seed: u64,
+) {
+  var rng = random.new(seed), columns = ["site", "date", "depth", "notes", "spare"]
+  rng.shuffle(edit columns)
+  flaw = each(Flaw.all)
+  (first, second) = each((Flaw.flawless, flaw), (flaw, Flaw.flawless))
+  opening = line_for(columns, first, each(`"`, `"new`, `"wet, cold`))
+  closing = line_for(columns, second, each(`"`, `pipe 6"`))
+  expect rows_of("{columns.join(",")}\n{opening}\n{closing}") fails BadLog { .. }
 }
 
 // Each of these can be typed in two ways, which print the same.
