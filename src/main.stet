@@ -5,8 +5,8 @@ import system
 import ./log_file { FileId, LogFile }
 import ./overall { YearsMet }
 import ./report
+import ./saturation { Saturation }
 import ./season { MonthDay, Season, YearRange, years_in }
-import ./site { Saturation }
 import ./summary
 import ./survey { Survey }
 import ./verdict { Required }

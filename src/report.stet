@@ -2,11 +2,12 @@
 import time { Date }
 import ./assessment { Assessment, assess, assess_years }
 import ./gaps
+import ./log_row { names_site }
 import ./overall { YearsMet }
 import ./runs { Run }
+import ./saturation { DayRule, Saturation }
 import ./season { Season, Year }
-import ./site { DayRule, Saturation }
-import ./survey { Survey, names_site }
+import ./survey { Survey }
 import ./verdict { Required, Verdict }
 
 const label_width = 22

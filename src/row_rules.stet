@@ -1,13 +1,13 @@
 // The rules of NOTES.md, stated for a site's rows as they're read. There's no code here.
 import time { Date }
 import ./assessment { assess, assess_years }
+import ./log_row { Row, is_reading_for, names_site, readings_for }
 import ./overall { YearsMet }
 import ./runs { Day, Kind }
+import ./saturation { DayRule, a_mean_ignores_order, day_in }
 import ./season { Season, Year, is_in_season }
-import ./site { DayRule }
-import ./survey { Survey, day_by_mean, day_in, is_reading_for, names_site, readings_for }
+import ./survey { Survey }
 import ./verdict { Required }
-import ./well_log { Row }
 
 // One site's season in one year.
 pub spec data Scope { name: Text, season: Season, year: Year }
@@ -103,10 +103,6 @@ pub spec fn repeat_alike(
       is_permutation(readings_for(rows, name, date), readings_for(others, name, date))
     }
   }
-}
-
-proof fn a_mean_ignores_order(a: [Row], b: [Row], max_depth: F64) {
-  claim if is_permutation(a, b) { day_by_mean(a, max_depth) == day_by_mean(b, max_depth) }
 }
 
 // Rules 5 and 7. A site's season depends only on which readings it has. Their order makes no

@@ -1,39 +1,8 @@
 // Boils one site's readings down to what's known about each day.
 import time { Date }
-import ./mean { Mean }
+import ./log_row { LogDate, Reading }
 import ./runs { Day }
-
-// The calendar's first and last years are left out, since a season around them might not fit in it.
-pub type LogDate = Date where 1 <= it.year <= 9998
-
-// A depth is measured down from the ground's surface, so standing water has a negative one.
-pub type Reading = depth(F64) | dry_well | missing
-
-// How a day with several readings is judged.
-pub type DayRule = every_reading | daily_mean
-
-// What it takes for a day to be saturated.
-pub data Saturation { max_depth: F64, rule: DayRule }
-
-pub fn Reading.classify(self, max_depth: F64) -> Day {
-  claim (result is :wet) == (self is :depth(depth) and depth <= max_depth)
-  claim (result is :missing) == (self is :missing)
-
-  match self {
-    :depth(depth) => if depth <= max_depth { :wet } else { :dry }
-    :dry_well => :dry
-    :missing => :missing
-  }
-}
-
-// One dry reading breaks a run, however many wet ones the day has. A missing one adds nothing.
-table combine(known: Day, added: Day) -> Day {
-  :dry     | _        => :dry
-  _        | :dry     => :dry
-  :wet     | _        => :wet
-  _        | :wet     => :wet
-  :missing | :missing => :missing
-}
+import ./saturation { Mean, combine }
 
 // `means` stays empty unless days are judged by them.
 pub type Site { days: Map<Date, Day> = Map(), means: Map<Date, Mean> = Map() }
@@ -87,10 +56,4 @@ pub fn Site.logged_dates(self) -> List<Date> {
   claim every date: Date { result.has(date) == @has_row(date) }
 
   @days.keys()
-}
-
-// When every reading has to be wet, neither their order nor a repeated one changes the day.
-pub proof fn order_and_repeats_are_ignored(known: Day, a: Day, b: Day) {
-  claim combine(combine(known, a), b) == combine(combine(known, b), a)
-  claim combine(combine(known, a), a) == combine(known, a)
 }

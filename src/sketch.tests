@@ -2,8 +2,9 @@
 import time { Date }
 import ./assessment { Assessment }
 import ./runs { Day }
+import ./saturation { Saturation }
 import ./season { MonthDay, Season, Year }
-import ./site { Saturation, Site }
+import ./site { Site }
 
 // Reads a season that's drawn with a letter for each day: W for wet, . for dry and ? for missing.
 pub fn sketch(letters: Str) -> List<Day> {

@@ -1,10 +1,11 @@
 // Tabulates the verdicts as CSV, with a row for each site.
 import csv
 import ./assessment { Assessment, assess_years }
+import ./log_row { names_site }
 import ./overall { YearsMet }
 import ./runs
 import ./season { Season, Year }
-import ./survey { Survey, names_site }
+import ./survey { Survey }
 import ./verdict { Required }
 
 pub fn header(season: Season, years: [Year], years_met: YearsMet?) -> Text {

@@ -1,12 +1,13 @@
 // Files the rows of every log under their sites.
 import time { Date }
 import ./assessment
-import ./exact { value_of }
-import ./mean { Mean }
-import ./runs { Day }
+import ./log_row { Row, is_reading_for, names_site, readings_for }
+import ./saturation {
+  Saturation, a_mean_is_no_drier, day_by_every_reading, day_in, is_no_drier, one_more_reading,
+  sums_up,
+}
 import ./season { Season, Year, is_in_season }
-import ./site { Saturation, Site }
-import ./well_log { Row }
+import ./site { Site }
 
 // `rows` has every row that was added. It's only there for the claims, and takes no memory.
 pub type Survey {
@@ -29,90 +30,6 @@ pub type Survey {
     }
   }
 
-pub spec fn names_site(rows: [Row], name: Str) -> Bool {
-  any row in rows { row.site == name }
-}
-
-// Whether `row` has a reading, wet or dry, for this site and date.
-pub spec fn is_reading_for(row: Row, name: Str, date: Date) -> Bool {
-  row.site == name and row.date == date and row.reading is not :missing
-}
-
-pub spec fn is_saturated(row: Row, max_depth: F64) -> Bool {
-  row.reading is :depth(depth) and depth <= max_depth
-}
-
-// What the rows say about one day at one site.
-pub spec fn day_in(rows: [Row], saturation: Saturation, name: Str, date: Date) -> Day {
-  match saturation.rule {
-    :every_reading => day_by_every_reading(rows, saturation.max_depth, name, date)
-    :daily_mean => day_by_mean(readings_for(rows, name, date), saturation.max_depth)
-  }
-}
-
-pub spec fn day_by_every_reading(rows: [Row], max_depth: F64, name: Str, date: Date) -> Day {
-  if any row in rows {
-    is_reading_for(row, name, date) and not is_saturated(row, max_depth)
-  } {
-    Day.dry
-  } else if any row in rows { is_reading_for(row, name, date) } {
-    Day.wet
-  } else {
-    Day.missing
-  }
-}
-
-pub spec fn readings_for(rows: [Row], name: Str, date: Date) -> [Row] {
-  rows.filter(row => is_reading_for(row, name, date))
-}
-
-spec fn total_depth(readings: [Row]) -> Int {
-  readings.sum(row => if row.reading is :depth(depth) { value_of(depth) } else { 0 })
-}
-
-// The mean is at most the limit when the total is at most the limit times the count.
-pub spec fn day_by_mean(readings: [Row], max_depth: F64) -> Day {
-  opaque
-  if readings.is_empty() { return Day.missing }
-  if any row in readings { row.reading is :dry_well } { return Day.dry }
-  if total_depth(readings) <= readings.size * value_of(max_depth) { Day.wet } else { Day.dry }
-}
-
-// Whether `day` is the same as `was`, or is wet where that was dry.
-pub spec fn is_no_drier(day: Day, was: Day) -> Bool { day == was or day is :wet and was is :dry }
-
-// Whether `so_far` is what these readings come to, and isn't too deep unless one of them is.
-spec fn sums_up(so_far: Mean, readings: [Row], max_depth: F64) -> Bool {
-  opaque
-  match so_far {
-    :no_reading => readings.is_empty()
-    :dry_well => any row in readings { row.reading is :dry_well }
-    :excess(total) => not readings.is_empty()
-      and (every row in readings { row.reading is :depth(_) })
-      and total.value() == total_depth(readings) - readings.size * value_of(max_depth)
-      and (total.value() <= 0 or any row in readings { not is_saturated(row, max_depth) })
-  }
-}
-
-proof fn a_mean_gives_its_day(so_far: Mean, readings: [Row], max_depth: F64) {
-  about sums_up(so_far, readings, max_depth)
-  claim if sums_up(so_far, readings, max_depth) {
-    so_far.classify() == day_by_mean(readings, max_depth)
-  }
-}
-
-proof fn one_more_reading(so_far: Mean, readings: [Row], row: Row, max_depth: F64) {
-  require sums_up(so_far, readings, max_depth)
-  claim if so_far.including(row.reading, max_depth) returns next {
-    sums_up(next, if row.reading is :missing { readings } else { readings + [row] }, max_depth)
-  }
-}
-
-proof fn a_mean_is_no_drier(so_far: Mean, rows: [Row], max_depth: F64, name: Str, date: Date) {
-  require sums_up(so_far, readings_for(rows, name, date), max_depth)
-  claim is_no_drier(so_far.classify(), day_by_every_reading(rows, max_depth, name, date))
-}
-
 pub fn Survey.new(saturation: Saturation) -> Survey {
   claim result.rows.is_empty() and identical(result.saturation, saturation)
 
@@ -133,7 +50,7 @@ pub fn Survey.add(edit self, row: Row) {
   max_depth = @saturation.max_depth
   edit record = @sites.get_or_insert_by(row.site, () => Site())
   match @saturation.rule {
-    :every_reading => record.add(row.date, row.reading.classify(max_depth))
+    :every_reading => record.add(row.date, saturation.classify(row.reading, max_depth))
     :daily_mean => {
       // The site's means sum up its readings before this row, and so they do after it.
       prove every date: Date {

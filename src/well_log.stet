@@ -2,9 +2,7 @@
 import csv
 import time { Date }
 import unicode
-import ./site { LogDate, Reading }
-
-pub data Row { site: Text, date: LogDate, reading: Reading }
+import ./log_row { LogDate, Reading, Row }
 
 pub data BadLog { line: Int, problem: Problem }
 

@@ -8,6 +8,13 @@ fn day_of_depths(depths: [F64], max_depth: F64) -> Day {
   day_of(depths.map(depth => Reading.depth(depth)), max_depth)
 }
 
+test "water at the limit or above it is saturated" {
+  expect classify(:depth(each(30.48, 30.0, 0.0, -5.0)), 30.48) == :wet
+  expect classify(:depth(30.481), 30.48) == :dry
+  expect classify(:dry_well, 30.48) == :dry
+  expect classify(:missing, 30.48) == :missing
+}
+
 test "a mean at the limit is saturated, and one that's any deeper isn't" {
   expect day_of_depths([10.0, 14.0], 12.0) == :wet
   expect day_of_depths([12.0, each(12.008, 12.000000000000002)], 12.0) == :dry
