@@ -1,4 +1,4 @@
-import ./sketch { between, date, site_from, sketch }
+import ./sketch { between, date, empty_site, site_from, sketch }
 
 test "wet days on either side of the season don't lengthen a run" {
   marsh = site_from("2024-04-28", "WWWWW.WWWWW")
@@ -26,8 +26,8 @@ test "a run crosses New Year only if the season does" {
 
 test "a year with no rows is listed if it lies between two that have some" {
   var marsh = site_from("2024-01-01", "?")
-  marsh.add(date("2021-12-31"), :wet)
+  marsh.add(date("2021-12-31"), :depth(8.0))
   expect logged_years(marsh, between("04-15", "10-15")) == [2021, 2022, 2023, 2024]
   expect logged_years(marsh, between("10-01", "03-31")) == [2021, 2022, 2023]
-  expect logged_years(Site(), between("04-15", "10-15")).is_empty()
+  expect logged_years(empty_site(), between("04-15", "10-15")).is_empty()
 }

@@ -1,8 +1,8 @@
-import ./sketch { date, sketch }
+import ./sketch { date, empty_site, reading_for, sketch }
 
 fn day_with(readings: Str) -> Day {
-  var site = Site()
-  for reading in sketch(readings) { site.add(date("2024-05-01"), reading) }
+  var site = empty_site()
+  for day in sketch(readings) { site.add(date("2024-05-01"), reading_for(day)) }
   site.on(date("2024-05-01"))
 }
 

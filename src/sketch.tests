@@ -1,6 +1,7 @@
 // Helpers that the tests share.
 import time { Date }
 import ./assessment { Assessment }
+import ./log_row { Reading }
 import ./runs { Day }
 import ./saturation { Saturation }
 import ./season { MonthDay, Season, Year }
@@ -29,11 +30,21 @@ pub fn every_reading(max_depth: F64) -> Saturation {
   Saturation { max_depth, rule: :every_reading }
 }
 
+// A site with no rows yet, whose limit is 30.
+pub fn empty_site() -> Site { Site(every_reading(30.0)) }
+
+// A reading that makes this kind of day at such a site.
+pub table reading_for(day: Day) -> Reading {
+  :wet     => :depth(8.0)
+  :dry     => :depth(40.0)
+  :missing => :missing
+}
+
 // Returns a site whose record is this sketch, from the date `first` on.
 pub fn site_from(first: Str, letters: Str) -> Site {
-  var drawn = Site()
+  var drawn = empty_site()
   for offset, day in sketch(letters) {
-    drawn.add(date(first).plus_days(offset) else panic("a test's date is valid"), day)
+    drawn.add(date(first).plus_days(offset) else panic("a test's date is valid"), reading_for(day))
   }
 
   drawn

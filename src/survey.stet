@@ -1,11 +1,8 @@
 // Files the rows of every log under their sites.
 import time { Date }
 import ./assessment
-import ./log_row { Row, is_reading_for, names_site, readings_for }
-import ./saturation {
-  Saturation, a_mean_is_no_drier, day_by_every_reading, day_in, is_no_drier, one_more_reading,
-  sums_up,
-}
+import ./log_row { Row, names_site }
+import ./saturation { Saturation, day_by_every_reading, day_in, is_no_drier }
 import ./season { Season, Year, is_in_season }
 import ./site { Site }
 
@@ -17,17 +14,7 @@ pub type Survey {
 }
   claim every name: Text { @sites.has(name) == names_site(@rows, name) }
   claim every name, record in @sites {
-    every date: Date { record.on(date) == day_in(@rows, @saturation, name, date) }
-  }
-  claim every name, record in @sites {
-    every date: Date {
-      record.has_row(date) == any row in @rows { row.site == name and row.date == date }
-    }
-  }
-  claim @saturation.rule is :every_reading or every name, record in @sites {
-    every date: Date {
-      sums_up(record.mean_on(date), readings_for(@rows, name, date), @saturation.max_depth)
-    }
+    identical(record.saturation, @saturation) and record.agrees_with(@rows, name)
   }
 
 pub fn Survey.new(saturation: Saturation) -> Survey {
@@ -39,43 +26,11 @@ pub fn Survey.new(saturation: Saturation) -> Survey {
 pub fn Survey.add(edit self, row: Row) {
   claim identical(@rows, old @rows + [row]) and identical(@saturation, old @saturation)
 
-  // The row changes no day but its own.
-  spec after = @rows + [row]
-  prove every name: Text, date: Date {
-    is_reading_for(row, name, date)
-      or identical(readings_for(after, name, date), readings_for(@rows, name, date))
-        and day_in(after, @saturation, name, date) == day_in(@rows, @saturation, name, date)
-  }
-
-  max_depth = @saturation.max_depth
-  edit record = @sites.get_or_insert_by(row.site, () => Site())
-  match @saturation.rule {
-    :every_reading => record.add(row.date, saturation.classify(row.reading, max_depth))
-    :daily_mean => {
-      // The site's means sum up its readings before this row, and so they do after it.
-      prove every date: Date {
-        sums_up(record.mean_on(date), readings_for(@rows, row.site, date), max_depth)
-      }
-
-      spec earlier = readings_for(@rows, row.site, row.date)
-      proof one_more_reading(record.mean_on(row.date), earlier, row, max_depth)
-      record.add_to_mean(row.date, row.reading, max_depth)
-      prove sums_up(record.mean_on(row.date), readings_for(after, row.site, row.date), max_depth)
-      prove every date: Date {
-        sums_up(record.mean_on(date), readings_for(after, row.site, date), max_depth)
-      }
-
-      prove every date: Date {
-        record.on(date) == day_in(after, @saturation, row.site, date)
-      }
-    }
-  }
-
-  prove every date: Date {
-    record.on(date) == day_in(after, @saturation, row.site, date)
-  }
-
-  @rows = proof_only(after)
+  edit record = @sites.get_or_insert_by(row.site, () => Site(@saturation))
+  spec was = record
+  record.add(row.date, row.reading)
+  proof site.agrees_after_adding(was, record, @rows, row)
+  @rows = proof_only(@rows + [row])
 }
 
 // Lists each site that has a row, once, in byte order.
@@ -99,14 +54,7 @@ pub fn Survey.site(self, name: Str) -> read Site {
   }
 
   record = @sites.get(name) else panic("a site that has a row has a record")
-  prove every date: Date {
-    if @saturation.rule is :daily_mean {
-      is_no_drier(record.on(date), day_by_every_reading(@rows, @saturation.max_depth, name, date))
-    }
-  } by {
-    a_mean_is_no_drier(record.mean_on(date), @rows, @saturation.max_depth, name, date)
-  }
-
+  proof site.no_day_is_drier(record, @rows, name)
   record
 }
 
