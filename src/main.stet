@@ -2,6 +2,7 @@
 import cli
 import io
 import system
+import ./criteria { Criteria }
 import ./log_file { FileId, LogFile }
 import ./overall { YearsMet }
 import ./report
@@ -47,6 +48,20 @@ fn Options.saturation(self) -> Saturation {
   claim identical(result.max_depth, @depth) and (result.rule is :daily_mean) == @uses_mean
 
   Saturation { max_depth: @depth, rule: if @uses_mean { :daily_mean } else { :every_reading } }
+}
+
+fn Options.criteria(self) -> Criteria {
+  claim result.season.start == @start and result.season.end == @end
+  claim identical(result.saturation, @saturation()) and result.required == @days
+  claim result.years == years_in(@years) and result.years_met == @years_met
+
+  Criteria {
+    season: Season { start: @start, end: @end },
+    saturation: @saturation(),
+    required: @days,
+    years: years_in(@years),
+    years_met: @years_met,
+  }
 }
 
 type Logs = List<cli.FileOrDash> where it.size > 0
@@ -173,74 +188,53 @@ fn print_report(sites: Survey, options: Options) {
   claim if succeeds { print_table never failed and print_sections never failed }
   claim print_table.calls.size == Int(options.wants_table)
   claim print_sections.calls.size == Int(not options.wants_table)
-  claim before print_table(given, asked) { identical(given, sites) and identical(asked, options) }
-  claim before print_sections(given, asked) {
-    identical(given, sites) and identical(asked, options)
+  claim before print_table(given, asked) {
+    identical(given, sites) and identical(asked, options.criteria())
   }
 
+  claim before print_sections(given, asked) {
+    identical(given, sites) and identical(asked, options.criteria())
+  }
+
+  criteria = options.criteria()
   (if options.wants_table {
-    print_table(sites, options)
+    print_table(sites, criteria)
   } else {
-    print_sections(sites, options)
+    print_sections(sites, criteria)
   }) catch e {
     fail Failure.write_failed("the report is incomplete: {e.text()}")
   }
 }
 
-fn print_sections(sites: Survey, options: Options) {
+fn print_sections(sites: Survey, criteria: Criteria) {
   // The report is the heading and then each site in turn, with nothing left out or added.
-  spec season = Season { start: options.start, end: options.end }
   claim if succeeds {
     io.printed()
-      == report.heading(
-        season,
-        options.saturation(),
-        options.days,
-        years_in(options.years),
-        options.years_met,
-      ).bytes
-        + sites.names().flat_map(name => {
-          report.site_sections(
-            sites,
-            name,
-            season,
-            years_in(options.years),
-            options.days,
-            options.years_met,
-          ).bytes
-        })
+      == report.heading(criteria).bytes
+        + sites.names().flat_map(name => report.site_sections(sites, name, criteria).bytes)
   }
 
-  growing = Season { start: options.start, end: options.end }
-  chosen = years_in(options.years)
   names = sites.names()
   io.with_stdout(print => {
-    print(report.heading(growing, options.saturation(), options.days, chosen, options.years_met))
-    for name in names {
-      print(report.site_sections(sites, name, growing, chosen, options.days, options.years_met))
-    }
+    print(report.heading(criteria))
+    for name in names { print(report.site_sections(sites, name, criteria)) }
   })
 }
 
-fn print_table(sites: Survey, options: Options) {
+fn print_table(sites: Survey, criteria: Criteria) {
   // The table is the header and then a row for each site, all with the same years.
-  spec season = Season { start: options.start, end: options.end }
-  spec columns = sites.shared_years(season, years_in(options.years))
+  spec columns = sites.shared_years(criteria.season, criteria.years)
   claim if succeeds {
     io.printed()
-      == summary.header(season, columns, options.years_met).bytes + sites.names().flat_map(name => {
-        summary.row(sites, name, season, columns, options.days, options.years_met).bytes
-      })
+      == summary.header(criteria, columns).bytes
+        + sites.names().flat_map(name => summary.row(sites, name, criteria, columns).bytes)
   }
 
-  growing = Season { start: options.start, end: options.end }
-  years = sites.shared_years(growing, years_in(options.years))
   names = sites.names()
+  years = sites.shared_years(criteria.season, criteria.years)
   io.with_stdout(print => {
-    print(summary.header(growing, years, options.years_met))
-    for name in names {
-      print(summary.row(sites, name, growing, years, options.days, options.years_met))
-    }
+    print(summary.header(criteria, years))
+    for name in names { print(summary.row(sites, name, criteria, years)) }
   })
 }
 

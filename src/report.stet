@@ -1,34 +1,30 @@
 // Words the verdicts, with the dates behind them.
 import time { Date }
 import ./assessment { Assessment, assess, assess_years }
+import ./criteria { Criteria }
 import ./gaps
 import ./log_row { names_site }
 import ./overall { YearsMet }
 import ./runs { Run }
-import ./saturation { DayRule, Saturation }
-import ./season { Season, Year }
+import ./saturation { DayRule }
+import ./season { Season }
 import ./survey { Survey }
-import ./verdict { Required, Verdict }
+import ./verdict { Verdict }
 
 const label_width = 22
 
 // States the criteria, so that a saved report can be read without its command line.
-pub fn heading(
-  season: Season,
-  saturation: Saturation,
-  required: Required,
-  chosen: [Year] = [],
-  years_met: YearsMet? = none,
-) -> Text {
-  criteria = """
+pub fn heading(criteria: Criteria) -> Text {
+  Criteria { season, saturation, required, years, years_met } = criteria
+  text = """
     Growing season: {season.start} to {season.end}
     Saturated: depth to water of {saturation.max_depth} or less, {describe(saturation.rule)}
     Required: {required.with_noun("saturated day", "saturated days in a row")}
 
     """
 
-  wanted = years_met else return criteria
-  "{criteria}Overall: met in at least {wanted} of {count_of_years(chosen.size)}\n"
+  wanted = years_met else return text
+  "{text}Overall: met in at least {wanted} of {count_of_years(years.size)}\n"
 }
 
 table describe(rule: DayRule) -> Str {
@@ -37,32 +33,25 @@ table describe(rule: DayRule) -> Str {
 }
 
 // Words each of one site's years, and then its overall verdict if that was asked for.
-pub fn site_sections(
-  sites: Survey,
-  name: Str,
-  season: Season,
-  chosen: [Year],
-  required: Required,
-  years_met: YearsMet?,
-) -> Text {
+pub fn site_sections(sites: Survey, name: Str, criteria: Criteria) -> Text {
   proved require names_site(sites.rows, name)
+
+  spec reported = sites.years(name, criteria.season, criteria.years)
   claim result.bytes
-    == sites.years(name, season, chosen).flat_map(year => {
-      section(name, season, assess(sites.site(name), season, year, required)).bytes
+    == reported.flat_map(year => {
+      found = assess(sites.site(name), criteria.season, year, criteria.required)
+      section(name, criteria.season, found).bytes
     })
-      + if years_met is some(wanted) {
-        overall_section(
-          name,
-          season,
-          assess_years(sites.site(name), season, sites.years(name, season, chosen), required),
-          wanted,
-        ).bytes
+      + if criteria.years_met is some(wanted) {
+        found = assess_years(sites.site(name), criteria.season, reported, criteria.required)
+        overall_section(name, criteria.season, found, wanted).bytes
       } else {
         []
       }
 
+  Criteria { season, required, years_met, .. } = criteria
   record = sites.site(name)
-  years = sites.years(name, season, chosen)
+  years = sites.years(name, season, criteria.years)
   var text = ""
   for year in years {
     text += section(name, season, assess(record, season, year, required))

@@ -1,8 +1,20 @@
+import ./season { Year }
 import ./sketch { between, every_reading, site_from }
 
 fn ten_days_of_may(letters: Str) -> Text {
   may = between("05-01", "05-10")
   section("Marsh", may, assessment.assess(site_from("2024-05-01", letters), may, 2024, 4))
+}
+
+// Fourteen days are required, in a season that starts on April 15.
+fn criteria_for(end: Str, max_depth: F64, years: [Year], years_met: YearsMet?) -> Criteria {
+  Criteria {
+    season: between("04-15", end),
+    saturation: every_reading(max_depth),
+    required: 14,
+    years,
+    years_met,
+  }
 }
 
 test "a site that meets the test is shown with its run" {
@@ -48,15 +60,13 @@ test "a season that crosses New Year is named by both years" {
 }
 
 test "the heading says how many of the years must be met" {
-  spring = between("04-15", "06-15")
-  expect heading(spring, every_reading(30.0), 14, [2024], 1)
+  expect heading(criteria_for("06-15", 30.0, [2024], 1))
     .ends_with("row\nOverall: met in at least 1 of 1 year\n")
-  expect heading(spring, every_reading(30.0), 14, [2020, 2024], 1)
-    .ends_with(" at least 1 of 2 years\n")
+  expect heading(criteria_for("06-15", 30.0, [2020, 2024], 1)).ends_with(" at least 1 of 2 years\n")
 }
 
 test "the heading states the criteria" {
-  expect heading(between("04-15", "10-15"), every_reading(30.48), 14) == """
+  expect heading(criteria_for("10-15", 30.48, [], none)) == """
     Growing season: 04-15 to 10-15
     Saturated: depth to water of 30.48 or less, in every reading of the day
     Required: 14 saturated days in a row

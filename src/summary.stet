@@ -1,33 +1,29 @@
 // Tabulates the verdicts as CSV, with a row for each site.
 import csv
 import ./assessment { Assessment, assess_years }
+import ./criteria { Criteria }
 import ./log_row { names_site }
 import ./overall { YearsMet }
 import ./runs
-import ./season { Season, Year }
+import ./season { Year }
 import ./survey { Survey }
-import ./verdict { Required }
 
-pub fn header(season: Season, years: [Year], years_met: YearsMet?) -> Text {
+pub fn header(criteria: Criteria, years: [Year]) -> Text {
+  season = criteria.season
   var cells: List<Text> = ["site"]
   for year in years { cells += [season.name(year), "{season.name(year)} run"] }
-  if years_met is not none { cells += ["years met", "overall"] }
+  if criteria.years_met is not none { cells += ["years met", "overall"] }
   line(cells)
 }
 
-pub fn row(
-  sites: Survey,
-  name: Str,
-  season: Season,
-  years: [Year],
-  required: Required,
-  years_met: YearsMet?,
-) -> Text {
+pub fn row(sites: Survey, name: Str, criteria: Criteria, years: [Year]) -> Text {
   proved require names_site(sites.rows, name)
-  claim result
-    == line(row_cells(name, assess_years(sites.site(name), season, years, required), years_met))
 
-  line(row_cells(name, assess_years(sites.site(name), season, years, required), years_met))
+  spec assessed = assess_years(sites.site(name), criteria.season, years, criteria.required)
+  claim result == line(row_cells(name, assessed, criteria.years_met))
+
+  found = assess_years(sites.site(name), criteria.season, years, criteria.required)
+  line(row_cells(name, found, criteria.years_met))
 }
 
 fn row_cells(name: Str, years: [Assessment], years_met: YearsMet?) -> List<Text> {
