@@ -53,16 +53,3 @@ pub proof fn days_out_of_season_are_ignored(
   claim assess(a, season, year, required).days == assess(b, season, year, required).days
   claim assess(a, season, year, required).verdict == assess(b, season, year, required).verdict
 }
-
-// Lists the years from the site's first row to its last, including any that have no rows.
-pub fn logged_years(site: Site, season: Season) -> List<Year> {
-  claim every year: Year {
-    result.has(year)
-      == ((any date: Date { site.has_row(date) and season.year_of(date) <= year })
-        and any date: Date { site.has_row(date) and year <= season.year_of(date) })
-  }
-
-  claim every at in 1..result.size { result[at - 1] < result[at] }
-
-  season.years_spanning(site.logged_dates())
-}

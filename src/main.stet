@@ -7,11 +7,12 @@ import ./log_file { FileId, LogFile }
 import ./overall { YearsMet }
 import ./report
 import ./saturation { Saturation }
-import ./season { MonthDay, Season, YearRange, years_in }
+import ./season { MonthDay, Season }
 import ./summary
 import ./survey { Survey }
 import ./verdict { Required }
 import ./well_log { BadLog }
+import ./year_choice { YearChoice, YearRange }
 
 // Reports whether each wetland site stayed saturated for long enough in each year. A log is a CSV
 // file with the columns site, date and depth, where depth is measured down from the ground.
@@ -28,7 +29,7 @@ data Options {
   wants_table: Bool,       // print CSV with a row for each site, in place of the report
 }
   where years_met is none or not years.is_empty(), "--years-met needs --year to choose the years",
-    (years_met else 0) <= years_in(years).size,
+    (years_met else 0) <= YearChoice(years).named.size,
     "--years-met can't be more than the number of years that --year chooses"
 
 Options is cli.Cli {
@@ -53,13 +54,13 @@ fn Options.saturation(self) -> Saturation {
 fn Options.criteria(self) -> Criteria {
   claim result.season.start == @start and result.season.end == @end
   claim identical(result.saturation, @saturation()) and result.required == @days
-  claim result.years == years_in(@years) and result.years_met == @years_met
+  claim result.years == YearChoice(@years) and result.years_met == @years_met
 
   Criteria {
     season: Season { start: @start, end: @end },
     saturation: @saturation(),
     required: @days,
-    years: years_in(@years),
+    years: YearChoice(@years),
     years_met: @years_met,
   }
 }
@@ -223,7 +224,7 @@ fn print_sections(sites: Survey, criteria: Criteria) {
 
 fn print_table(sites: Survey, criteria: Criteria) {
   // The table is the header and then a row for each site, all with the same years.
-  spec columns = sites.shared_years(criteria.season, criteria.years)
+  spec columns = criteria.years.for_sites(sites, sites.names(), criteria.season)
   claim if succeeds {
     io.printed()
       == summary.header(criteria, columns).bytes
@@ -231,7 +232,7 @@ fn print_table(sites: Survey, criteria: Criteria) {
   }
 
   names = sites.names()
-  years = sites.shared_years(criteria.season, criteria.years)
+  years = criteria.years.for_sites(sites, names, criteria.season)
   io.with_stdout(print => {
     print(summary.header(criteria, years))
     for name in names { print(summary.row(sites, name, criteria, years)) }

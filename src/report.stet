@@ -24,7 +24,7 @@ pub fn heading(criteria: Criteria) -> Text {
     """
 
   wanted = years_met else return text
-  "{text}Overall: met in at least {wanted} of {count_of_years(years.size)}\n"
+  "{text}Overall: met in at least {wanted} of {count_of_years(years.named.size)}\n"
 }
 
 table describe(rule: DayRule) -> Str {
@@ -36,7 +36,7 @@ table describe(rule: DayRule) -> Str {
 pub fn site_sections(sites: Survey, name: Str, criteria: Criteria) -> Text {
   proved require names_site(sites.rows, name)
 
-  spec reported = sites.years(name, criteria.season, criteria.years)
+  spec reported = criteria.years.for_sites(sites, [name], criteria.season)
   claim result.bytes
     == reported.flat_map(year => {
       found = assess(sites.site(name), criteria.season, year, criteria.required)
@@ -51,7 +51,7 @@ pub fn site_sections(sites: Survey, name: Str, criteria: Criteria) -> Text {
 
   Criteria { season, required, years_met, .. } = criteria
   record = sites.site(name)
-  years = sites.years(name, season, criteria.years)
+  years = criteria.years.for_sites(sites, [name], season)
   var text = ""
   for year in years {
     text += section(name, season, assess(record, season, year, required))

@@ -1,5 +1,5 @@
 import ./season { Year }
-import ./sketch { between, every_reading, site_from }
+import ./sketch { between, every_reading, naming, site_from }
 
 fn ten_days_of_may(letters: Str) -> Text {
   may = between("05-01", "05-10")
@@ -12,7 +12,7 @@ fn criteria_for(end: Str, max_depth: F64, years: [Year], years_met: YearsMet?) -
     season: between("04-15", end),
     saturation: every_reading(max_depth),
     required: 14,
-    years,
+    years: naming(years),
     years_met,
   }
 }

@@ -8,6 +8,7 @@ import ./saturation { DayRule, a_mean_ignores_order, day_in }
 import ./season { Season, Year, is_in_season }
 import ./survey { Survey }
 import ./verdict { Required }
+import ./year_choice { YearChoice }
 
 // One site's season in one year.
 pub spec data Scope { name: Text, season: Season, year: Year }
@@ -288,14 +289,14 @@ pub proof fn the_table_has_the_reports_years(
   sites: Survey,
   name: Str,
   season: Season,
-  chosen: [Year],
+  choice: YearChoice,
 ) {
   require names_site(sites.rows, name)
 
-  spec reported = sites.years(name, season, chosen)
-  spec columns = sites.shared_years(season, chosen)
+  spec reported = choice.for_sites(sites, [name], season)
+  spec columns = choice.for_sites(sites, sites.names(), season)
   claim every year in reported { columns.has(year) }
-  claim chosen.is_empty() or columns == reported
+  claim choice.named.is_empty() or columns == reported
 }
 
 // Rule 12. From the same rows and limit, means leave each saturated day saturated and the same days

@@ -4,51 +4,6 @@ import time { Date }
 // The year in which a season starts. The calendar ends with 9999, and a season may run into it.
 pub type Year = Int where 0 <= it <= 9998
 
-// The years from `first` to `last`, with both included. It's written as 2015..2024, or as one year.
-pub data YearRange { first: Year, last: Year } where first <= last
-
-pub YearRange is Shown {
-  fn text(self) -> Text { "{@first}..{@last}" }
-}
-
-pub YearRange is FromText {
-  misfit = "must be a year from 0 to 9998, or a range from one to a later one, such as 2015..2024"
-
-  fn read(text: Str) -> YearRange? {
-    (start, end) = text.cut_text("..")
-    first = try Year.of(try start.to_int())
-    last = try Year.of(try (end else start).to_int())
-    if first <= last { YearRange { first, last } } else { none }
-  }
-}
-
-pub fn YearRange.years(self) -> List<Year> {
-  claim every year: Year { result.has(year) == (@first <= year <= @last) }
-  claim every at in 1..result.size { result[at - 1] < result[at] }
-
-  List.filled_by(@last - @first + 1, offset => Year(@first + offset))
-}
-
-// Lists each year that's in any of the ranges, once and in order.
-pub fn years_in(ranges: [YearRange]) -> List<Year> {
-  claim every year: Year {
-    result.has(year) == any range in ranges { range.first <= year <= range.last }
-  }
-
-  claim every at in 1..result.size { result[at - 1] < result[at] }
-
-  var years = Set<Year>()
-  for at, range in ranges {
-    invariant every year: Year {
-      years.has(year) == any done in ranges[..at] { done.first <= year <= done.last }
-    }
-
-    years.extend(range.years())
-  }
-
-  years.keys().sorted()
-}
-
 // A day that comes round each year, written as MM-DD. It may be February 29.
 pub data MonthDay { month: time.Month, day: time.Day }
   where day <= time.days_in_month(leap_year, month)
@@ -114,20 +69,4 @@ pub fn Season.year_of(self, date: Date) -> Int {
 
   is_carried_over = @crosses_new_year() and (date.month, date.day) <= (@end.month, @end.day)
   if is_carried_over { date.year - 1 } else { date.year }
-}
-
-// Lists the years from the earliest that any of the dates is reported under to the latest.
-pub fn Season.years_spanning(self, dates: [Date]) -> List<Year> {
-  claim every year: Year {
-    result.has(year)
-      == ((any date in dates { @year_of(date) <= year })
-        and any date in dates { year <= @year_of(date) })
-  }
-
-  claim every at in 1..result.size { result[at - 1] < result[at] }
-
-  years = dates.map(date => @year_of(date))
-  first = years.min() else return []
-  last = years.max() else return []
-  YearRange { first, last }.years()
 }

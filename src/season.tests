@@ -34,16 +34,3 @@ test "a month and a day read back as they print" (day: MonthDay) {
 }
 
 expect MonthDay.read(each("", "4-15", "02-30", "13-01", "04/15", "2024-04-15")) is none
-
-test "a range of years reads back as it prints" (range: YearRange) {
-  expect YearRange.read("{range}") == range
-}
-
-expect YearRange.read(each("2024", "+2024", "2024..2024")) == YearRange { first: 2024, last: 2024 }
-
-test "years are listed once and in order, however their ranges overlap" {
-  ranges = [(2022, 2024), (2015, 2015), (2021, 2022), (2023, 2023)]
-  expect years_in(ranges.map(((first, last)) => YearRange { first, last }))
-    == [2015, 2021, 2022, 2023, 2024]
-  expect years_in([]).is_empty()
-}

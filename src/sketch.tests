@@ -6,6 +6,7 @@ import ./runs { Day }
 import ./saturation { Saturation }
 import ./season { MonthDay, Season, Year }
 import ./site { Site }
+import ./year_choice { YearChoice, YearRange }
 
 // Reads a season that's drawn with a letter for each day: W for wet, . for dry and ? for missing.
 pub fn sketch(letters: Str) -> List<Day> {
@@ -24,6 +25,11 @@ pub fn between(start: Str, end: Str) -> Season {
     start: MonthDay.read(start) else panic("a test's season has a valid start"),
     end: MonthDay.read(end) else panic("a test's season has a valid end"),
   }
+}
+
+// The choice of a user who passes each of these to --year.
+pub fn naming(years: [Year]) -> YearChoice {
+  YearChoice(years.map(year => YearRange { first: year, last: year }))
 }
 
 pub fn every_reading(max_depth: F64) -> Saturation {
