@@ -1,4 +1,5 @@
-// Judges whether a day was saturated, either by every one of its readings or by their mean.
+// Judges whether a day was saturated, either by every one of its readings or by their mean. The
+// code for the two rules comes first, and then their specs and lemmas.
 import time { Date }
 import ./exact { Number, value_of }
 import ./log_row { Reading, Row, is_reading_for, readings_for }
@@ -10,45 +11,7 @@ pub type DayRule = every_reading | daily_mean
 // What it takes for a day to be saturated.
 pub data Saturation { max_depth: F64, rule: DayRule }
 
-pub spec fn is_saturated(row: Row, max_depth: F64) -> Bool {
-  row.reading is :depth(depth) and depth <= max_depth
-}
-
-// What the rows say about one day at one site.
-pub spec fn day_in(rows: [Row], saturation: Saturation, name: Str, date: Date) -> Day {
-  match saturation.rule {
-    :every_reading => day_by_every_reading(rows, saturation.max_depth, name, date)
-    :daily_mean => day_by_mean(readings_for(rows, name, date), saturation.max_depth)
-  }
-}
-
-pub spec fn day_by_every_reading(rows: [Row], max_depth: F64, name: Str, date: Date) -> Day {
-  if any row in rows {
-    is_reading_for(row, name, date) and not is_saturated(row, max_depth)
-  } {
-    Day.dry
-  } else if any row in rows { is_reading_for(row, name, date) } {
-    Day.wet
-  } else {
-    Day.missing
-  }
-}
-
-spec fn total_depth(readings: [Row]) -> Int {
-  readings.sum(row => if row.reading is :depth(depth) { value_of(depth) } else { 0 })
-}
-
-// The mean is at most the limit when the total is at most the limit times the count.
-pub spec fn day_by_mean(readings: [Row], max_depth: F64) -> Day {
-  opaque
-  if readings.is_empty() { return Day.missing }
-  if any row in readings { row.reading is :dry_well } { return Day.dry }
-  if total_depth(readings) <= readings.size * value_of(max_depth) { Day.wet } else { Day.dry }
-}
-
-// Whether `day` is the same as `was`, or is wet where that was dry.
-pub spec fn is_no_drier(day: Day, was: Day) -> Bool { day == was or day is :wet and was is :dry }
-
+// What a day would count as if this were its only reading.
 pub fn classify(reading: Reading, max_depth: F64) -> Day {
   claim (result is :wet) == (reading is :depth(depth) and depth <= max_depth)
   claim (result is :missing) == (reading is :missing)
@@ -104,6 +67,45 @@ fn excess_of(depth: F64, max_depth: F64) -> Number {
   if excess.is_positive() == (depth <= max_depth) { panic("decimals are ordered like floats") }
   excess
 }
+
+// What the rows say about one day at one site.
+pub spec fn day_in(rows: [Row], saturation: Saturation, name: Str, date: Date) -> Day {
+  match saturation.rule {
+    :every_reading => day_by_every_reading(rows, saturation.max_depth, name, date)
+    :daily_mean => day_by_mean(readings_for(rows, name, date), saturation.max_depth)
+  }
+}
+
+spec fn is_saturated(row: Row, max_depth: F64) -> Bool {
+  row.reading is :depth(depth) and depth <= max_depth
+}
+
+pub spec fn day_by_every_reading(rows: [Row], max_depth: F64, name: Str, date: Date) -> Day {
+  if any row in rows {
+    is_reading_for(row, name, date) and not is_saturated(row, max_depth)
+  } {
+    Day.dry
+  } else if any row in rows { is_reading_for(row, name, date) } {
+    Day.wet
+  } else {
+    Day.missing
+  }
+}
+
+spec fn total_depth(readings: [Row]) -> Int {
+  readings.sum(row => if row.reading is :depth(depth) { value_of(depth) } else { 0 })
+}
+
+// The mean is at most the limit when the total is at most the limit times the count.
+pub spec fn day_by_mean(readings: [Row], max_depth: F64) -> Day {
+  opaque
+  if readings.is_empty() { return Day.missing }
+  if any row in readings { row.reading is :dry_well } { return Day.dry }
+  if total_depth(readings) <= readings.size * value_of(max_depth) { Day.wet } else { Day.dry }
+}
+
+// Whether `day` is the same as `was`, or is wet where that was dry.
+pub spec fn is_no_drier(day: Day, was: Day) -> Bool { day == was or day is :wet and was is :dry }
 
 // Whether `so_far` is what these readings come to, and isn't too deep unless one of them is.
 pub spec fn sums_up(so_far: Mean, readings: [Row], max_depth: F64) -> Bool {

@@ -108,6 +108,7 @@ proof fn a_row_changes_no_other_day(rows: [Row], row: Row, saturation: Saturatio
   }
 }
 
+// A site that agreed with the rows still does once it has been given its next one.
 pub proof fn agrees_after_adding(was: Site, now: Site, rows: [Row], row: Row) {
   require was.agrees_with(rows, row.site), now.has_added(was, row.date, row.reading)
   claim now.agrees_with(rows + [row], row.site)
@@ -122,18 +123,9 @@ pub proof fn agrees_after_adding(was: Site, now: Site, rows: [Row], row: Row) {
       row,
       max_depth,
     )
-    prove sums_up(now.mean_on(row.date), readings_for(after, row.site, row.date), max_depth)
     prove every date: Date {
       sums_up(now.mean_on(date), readings_for(after, row.site, date), max_depth)
     }
-
-    prove every date: Date {
-      now.on(date) == day_in(after, now.saturation, row.site, date)
-    }
-  }
-
-  prove every date: Date {
-    now.on(date) == day_in(after, now.saturation, row.site, date)
   }
 }
 
@@ -142,10 +134,9 @@ pub proof fn other_sites_rows_are_ignored(site: Site, rows: [Row], row: Row, nam
   claim if name != row.site and site.agrees_with(rows, name) {
     site.agrees_with(rows + [row], name)
   }
-
-  a_row_changes_no_other_day(rows, row, site.saturation)
 }
 
+// Whichever rule a site has, none of its days is drier than it would be by every reading.
 pub proof fn no_day_is_drier(site: Site, rows: [Row], name: Str) {
   require site.agrees_with(rows, name)
 
