@@ -42,7 +42,7 @@ pub fn Site.add(edit self, date: LogDate, reading: Reading) {
   }
 }
 
-pub fn Site.on(self, date: Date) -> Day {
+pub inline fn Site.on(self, date: Date) -> Day {
   match @days {
     :every_reading(days) => days.get(date) else :missing
     :daily_mean(means) => means.get(date)?.classify() else :missing

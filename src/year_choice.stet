@@ -95,7 +95,8 @@ fn logged_range(sites: Survey, name: Str, season: Season) -> YearRange {
     if row.site == name { result.first <= season.year_of(row.date) <= result.last }
   }
 
-  years = sites.site(name).logged_dates().map(date => season.year_of(date))
-  (some(first), some(last)) = (years.min(), years.max()) else panic("every site has a row")
-  YearRange { first, last }
+  dates = sites.site(name).logged_dates()
+  earliest = dates.min_by(date => season.year_of(date)) else panic("every site has a row")
+  latest = dates.max_by(date => season.year_of(date)) else panic("every site has a row")
+  YearRange { first: season.year_of(earliest), last: season.year_of(latest) }
 }
