@@ -24,6 +24,12 @@ pub fn Survey.new(saturation: Saturation) -> Survey {
 pub fn Survey.add(edit self, row: Row) {
   claim identical(@rows, old @rows + [row]) and identical(@saturation, old @saturation)
 
+  // These follow from the first claim, but spare a caller's proof a long search.
+  claim any kept in @rows { identical(kept, row) }
+  claim every filed in old @rows {
+    any kept in @rows { identical(kept, filed) }
+  }
+
   edit record = @sites.get_or_insert_by(row.site, () => Site(@saturation))
   spec was = record
   record.add(row.date, row.reading)
