@@ -1,6 +1,8 @@
 // Judging each day by the mean of its readings, with --daily-mean.
 import server/scenarios { CommandResult, run_command }
-import /src/main { header, output_of, rows_from, with_tool }
+import /src/main { header, output_of, rows_from, verdicts, with_tool }
+
+const example: [u8] = embed "../../example/dips.csv"
 
 test "an afternoon's dip ends a run, unless days are judged by their means" with scenarios {
   options = "--start 05-01 --end 05-04 --depth 12 --days 3"
@@ -143,5 +145,13 @@ test "the table and the overall verdict go by the means too" with scenarios {
 
   with_tool(() => {
     expect output_of("{options} --daily-mean --table", log) == expected
+  })
+}
+
+test "the example of afternoon dips gives the verdicts that README.md shows" with scenarios {
+  options = "--start 05-01 --end 05-03 --depth 12 --days 3"
+  with_tool(() => {
+    expect verdicts(options, example.utf8_lossy()) == ["Willow Swale, 2024: failed"]
+    expect verdicts("{options} --daily-mean", example.utf8_lossy()) == ["Willow Swale, 2024: met"]
   })
 }

@@ -2,6 +2,8 @@
 import server/scenarios
 import /src/main { header, output_of, rows_from, three_days, verdicts, with_tool }
 
+const example: [u8] = embed "../../example/years.csv"
+
 pub const two_of_three_years =
   "--start 05-01 --end 05-04 --depth 12 --days 3 --year 2022..2024 --years-met 2"
 
@@ -195,5 +197,28 @@ test "a year with no rows still fails if its season is too short" with scenarios
 
   with_tool(() => {
     expect output_of(options, header + rows_from("Fen", 2020_0227, "8|8|8|8")) == expected
+  })
+}
+
+test "the example of several years gives what README.md shows" with scenarios {
+  last_section = """
+    Sedge Meadow, overall: undetermined
+      Years                 1 met, 0 failed, 2 undetermined
+      Still needed          1 year
+      Year that matters     2024 (needs 1 missing day wet)
+      Year that matters     2022 (needs 3 missing days wet)
+
+    """
+
+  as_table = """
+    site,2022,2022 run,2023,2023 run,2024,2024 run,years met,overall
+    Cattail Flat,met,3,met,4,failed,1,2,met
+    Sedge Meadow,undetermined,0,met,4,undetermined,1,1,undetermined
+
+    """
+
+  with_tool(() => {
+    expect output_of(two_of_three_years, example.utf8_lossy()).ends_with(last_section)
+    expect output_of("{two_of_three_years} --table", example.utf8_lossy()) == as_table
   })
 }
