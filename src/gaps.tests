@@ -11,9 +11,9 @@ test "a gap that could join or finish a run matters" {
   expect gaps_in("?????", 3) == [(0, 5)]
 }
 
-test "a gap that dry days hem in doesn't" { expect gaps_in("??.W?.WW?.?", 3) == [(8, 9)] }
+test "a gap that dry days hem in doesn't matter" { expect gaps_in("??.W?.WW?.?", 3) == [(8, 9)] }
 
-test "nor does a gap that only counts once another has settled the verdict" {
+test "a gap doesn't matter if it only counts once another has settled the verdict" {
   expect gaps_in("WW?W?", 3) == [(2, 3)]
   expect gaps_in("?W?WW", 3) == [(2, 3)]
 }

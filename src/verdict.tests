@@ -8,6 +8,6 @@ test "a season fails if even wet gaps would leave it short" {
   expect judge(sketch(each("", "WW", "??", "WW.WW", "W?.??.?W")), 3) == :failed
 }
 
-test "anything between is undetermined" {
+test "a season is undetermined if only wet gaps could make its run" {
   expect judge(sketch(each("???", "WW?", "?WW", "WW?WW", ".W?W.")), 3) == :undetermined
 }

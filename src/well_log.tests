@@ -38,7 +38,7 @@ test "a depth is a number, a dry well or missing" {
   expect row_of("A,2024-05-01,{each("", " ", "NA", "NaN")}").reading == :missing
 }
 
-test "any other depth is refused" {
+test "a depth that isn't a number, a dry well or missing is refused" {
   cell = each("wet", "12cm", "inf", "1e999", ">50", "-")
   expect row_of("A,2024-05-01,{cell}") fails BadLog { line: 2, problem: :bad_depth(_) }
 }
@@ -84,7 +84,7 @@ test "a date that's unclear or doesn't exist is refused" {
   expect row_of("A,{cell},1") fails BadLog { line: 2, problem: :bad_date(_) }
 }
 
-test "each other mistake is reported with its line" {
+test "a bad header, count of cells or name is reported with its line" {
   header = "site,date,depth\n"
   expect complaint("") == "1: the log is empty, and needs a header such as site,date,depth"
   expect complaint("site,date,level") == "1: the header has no column called depth"
