@@ -197,8 +197,9 @@ Each site has a row, with each year's verdict and the number of days in its long
 
 ## What's proved, and what's only tested
 
-In short, the reasoning from a log's cells to the verdicts is proved. Getting those cells out of the
-files, reading the options and most of the report's wording are only tested.
+In short, it's proved that the verdicts follow from the readings that the program has kept. Reading the
+logs is partly proved and partly only tested. Reading the options and most of the report's wording are
+only tested.
 
 ### What's proved
 
@@ -206,7 +207,7 @@ Stet's prover has shown that the statements below hold for every input. They spe
 so they don't rule out a crash or running out of memory. Nor do they catch the mistakes under
 [What can give a wrong verdict](#what-can-give-a-wrong-verdict).
 
-**No reading is lost or made up.**
+**No log or line is passed over.**
 - Every log that's named is read, and names that were found to lead to one file are read just once.
 - Each line after the header is either kept as a row or refused, unless it has only blank cells. No
   line is ever taken for part of another row.
@@ -245,7 +246,7 @@ so they don't rule out a crash or running out of memory. Nor do they catch the m
   the earliest. The days needed are the fewest missing ones that would have to have been wet for that
   year to be met, and there is at least one.
 
-**The report and the table leave nothing out.**
+**The report and the table have every site and year.**
 - The report is its heading and then one section for each site and year, in order. With `--years-met`,
   an overall section follows each site's years. Each section's first line has its site, its year and
   the verdict that was found.
